@@ -1,0 +1,78 @@
+// Lines and arcs on the table. Lengths are in millimeters, and angles in radians.
+import math { pi, tau }
+import vectors { Vec2, vec2 }
+
+pub type Point = Vec2<F64>
+
+pub data Line { from: Point, to: Point }
+
+// A positive sweep runs counterclockwise. It's at most one full turn either way.
+pub data Arc { center: Point, radius: F64, start_angle: F64, sweep: F64 }
+
+pub type Shape = line(Line) | arc(Arc)
+
+pub fn line(from: Point, to: Point) -> Shape { :line(Line { from, to }) }
+
+pub fn arc(from: Point, center: Point, sweep: F64) -> Shape {
+  spoke = from - center
+  :arc(Arc { center, radius: spoke.length(), start_angle: spoke.y.atan2(spoke.x), sweep })
+}
+
+pub fn Shape.length(self) -> F64 {
+  match self {
+    :line(straight) => (straight.to - straight.from).length()
+    :arc(curve) => curve.radius * curve.sweep.abs()
+  }
+}
+
+// `fraction` runs from 0 at the shape's start to 1 at its end.
+pub fn Shape.point_at(self, fraction: F64) -> Point {
+  match self {
+    :line(straight) => straight.from + (straight.to - straight.from) * fraction
+    :arc(curve) => curve.point_at(fraction)
+  }
+}
+
+// Returns the direction of travel as a unit vector.
+pub fn Shape.direction_at(self, fraction: F64) -> Point {
+  match self {
+    :line(straight) => (straight.to - straight.from) / @length()
+    :arc(curve) => {
+      outward = curve.outward_at(fraction)
+      vec2(-outward.y, outward.x) * curve.sweep.sign()
+    }
+  }
+}
+
+pub fn Shape.distance_to(self, point: Point) -> F64 {
+  match self {
+    :line(straight) => straight.distance_to(point)
+    :arc(curve) => curve.distance_to(point)
+  }
+}
+
+// The line may have no length, as the track of a tool at rest does.
+pub fn Line.distance_to(self, point: Point) -> F64 {
+  span = @to - @from
+  offset = point - @from
+  along = offset.dot(span)
+  if along <= 0.0 { return offset.length() }
+  if along >= span.length_squared() { return (point - @to).length() }
+  span.cross(offset).abs() / span.length()
+}
+
+fn Arc.outward_at(self, fraction: F64) -> Point {
+  angle = @start_angle + @sweep * fraction
+  vec2(angle.cos(), angle.sin())
+}
+
+fn Arc.point_at(self, fraction: F64) -> Point { @center + @outward_at(fraction) * @radius }
+
+fn Arc.distance_to(self, point: Point) -> F64 {
+  spoke = point - @center
+  turned = ((spoke.y.atan2(spoke.x) - @start_angle) * @sweep.sign()).floor_mod(tau)
+  if turned <= @sweep.abs() { return (spoke.length() - @radius).abs() }
+
+  is_nearer_end = turned < pi + @sweep.abs() / 2.0
+  (point - @point_at(if is_nearer_end { 1.0 } else { 0.0 })).length()
+}
