@@ -1,4 +1,8 @@
 // Machines and paths that several modules' tests share.
+import vectors { vec2 }
+import ./geometry
+import ./job { Machine, Segment }
+import ./job_file
 import ./servo { Axis }
 
 // This has a fast velocity loop and no friction or slack, so textbook formulas apply to it.
@@ -23,3 +27,55 @@ pub const job_head = """
   start x=0 y=0
 
   """
+
+pub const ideal_machine = Machine {
+  x: ideal_axis,
+  y: ideal_axis,
+  acceleration: 1000.0,
+  corner_jump: 0.0,
+}
+
+// Reads a path that starts at the origin.
+pub fn path_of(lines: [Str]) -> List<Segment> { job_file.parse(job_head + lines.join("\n")).path }
+
+type Heading = Int where 0 <= it < 12
+
+table Reach | millimeters: F64 {
+  speck     | 0.002
+  short     | 0.5
+  long      | 8.0
+}
+
+table Pace | feed: job.Feed {
+  slow     | 500
+  steady   | 3000
+  flat_out | 1_000_000
+}
+
+table Bend | degrees: F64 {
+  left     | 90.0
+  right    | -200.0
+  circle   | 360.0
+}
+
+// A segment for generated paths. `heading` and `reach` lead to a line's end or an arc's center.
+pub data Stroke { heading: Heading, reach: Reach, bend: Bend?, pace: Pace }
+pub type Strokes = List<Stroke> where 1 <= it.size <= 6
+
+pub fn drawn_path(strokes: Strokes) -> List<Segment> {
+  var path = List<Segment>(), position: geometry.Point = vec2(0.0, 0.0)
+  for index, stroke in strokes {
+    angle = F64(stroke.heading * 30).to_radians()
+    target = position + vec2(angle.cos(), angle.sin()) * stroke.reach.millimeters
+    shape = if stroke.bend is some(bend) {
+      geometry.arc(position, target, bend.degrees.to_radians())
+    } else {
+      geometry.line(position, target)
+    }
+
+    position = shape.point_at(1.0)
+    path.push(Segment { line_number: index + 1, shape, feed: stroke.pace.feed })
+  }
+
+  path
+}
