@@ -1,0 +1,87 @@
+// Measures each segment's contour error from the tool's track, in two directions:
+// - how far the tool strays from the path, and
+// - by how much it misses the segment's landmarks, which shows a spike or a loop that's cut short.
+//
+// Lag along the path isn't an error. But the tool is only compared with the segments that are being
+// cut at about that time, so that a cut elsewhere in the job can't hide an error by lying close by.
+import ./geometry { Line, Point, Shape }
+import ./motion { Move }
+
+// A stray at a corner may be the fault of either side, as when the tool overshoots from a fast
+// segment into a slow one. So it counts against each segment within this many times its distance.
+const shared_reach = 2.0
+
+const degrees_between_landmarks = 45.0
+
+data Landmark { point: Point, miss: F64 = F64.infinity() }
+
+// What's been seen of one segment. `distance` is from where the tool is now.
+data Reading { landmarks: List<Landmark>, stray: F64 = 0.0, distance: F64 = 0.0 }
+
+pub type Gauge {
+  moves: [Move],
+  margin_seconds: F64,
+  readings: List<Reading>,
+  tool: Point,
+  watched_from: Int = 0,
+  watched_until: Int = 0,
+}
+
+// Each segment is watched for `margin_seconds` before and after its move, and from then on for as
+// long as the tool is still nearest to it.
+pub fn Gauge.new(moves: [Move], margin_seconds: F64, tool: Point) -> Gauge {
+  readings = moves.map(move => Reading { landmarks: landmarks_of(move.shape) })
+  Gauge { moves, margin_seconds, readings, tool }
+}
+
+// Returns both ends, and on an arc evenly spaced points between them.
+fn landmarks_of(shape: Shape) -> List<Landmark> {
+  gaps = match shape {
+    :line(_) => 1
+    :arc(curve) => (curve.sweep.abs().to_degrees() / degrees_between_landmarks).ceil().to_int()
+      else panic("an arc is at most one turn")
+  }
+
+  List.filled_by(gaps + 1, i => Landmark { point: shape.point_at(F64(i) / F64(gaps)) })
+}
+
+pub fn Gauge.record(edit self, time: F64, tool: Point) {
+  while @moves.get(@watched_until) is some(next) and next.starts_at - @margin_seconds <= time {
+    @watched_until += 1
+  }
+
+  var nearest = @watched_from, stray = F64.infinity()
+  for index in @watched_from..@watched_until {
+    distance = @moves[index].shape.distance_to(tool)
+    @readings[index].distance = distance
+    if distance <= stray {
+      nearest = index
+      stray = distance
+    }
+  }
+
+  step = Line { from: @tool, to: tool }
+  step_length = (tool - @tool).length()
+  for edit reading in @readings[@watched_from..@watched_until] {
+    if reading.distance <= shared_reach * stray { reading.stray = max(reading.stray, stray) }
+    for edit landmark in reading.landmarks {
+      if reading.distance - step_length < landmark.miss {
+        landmark.miss = min(landmark.miss, step.distance_to(landmark.point))
+      }
+    }
+  }
+
+  @tool = tool
+  while @watched_from < nearest and @moves[@watched_from].ends_at + @margin_seconds < time {
+    @watched_from += 1
+  }
+}
+
+// Returns each segment's largest error so far, in mm.
+pub fn Gauge.errors(self) -> List<F64> {
+  @readings.map(reading => {
+    var worst = reading.stray
+    for landmark in reading.landmarks { worst = max(worst, landmark.miss) }
+    worst
+  })
+}

@@ -1,0 +1,60 @@
+import vectors { vec2 }
+import ./samples { ideal_machine, path_of }
+
+// Measures a made-up tool, which is wherever `distort` puts the command of `delay` seconds ago.
+fn errors_of(lines: [Str], delay: F64, distort: fn(Point) -> Point) -> List<F64> {
+  moves = motion.plan(ideal_machine, path_of(lines))
+  var gauge = Gauge(moves, 0.1, distort(vec2(0.0, 0.0)))
+  var time = 0.0
+  while time < moves[moves.size - 1].ends_at + delay + 0.01 {
+    then = max(time - delay, 0.0)
+    move = moves.last_where(move => move.starts_at <= then) else panic("the first starts at 0")
+    gauge.record(time, distort(move.position_at(then)))
+    time += 0.000_25
+  }
+
+  gauge.errors().map(error => error.round_to(3))
+}
+
+const corner: [Str] = ["line x=20 y=0 feed=600", "line x=20 y=20 feed=600"]
+
+test "lag along the path is no error, even when it's longer than the margin" {
+  path: [Str] = [corner[0], corner[1], "arc center_x=15 center_y=20 degrees=360 feed=600"]
+  expect errors_of(path, each(0.0, 0.05, 0.5), point => point) == [0.0, 0.0, 0.0]
+}
+
+test "a bump counts against only the segment that it's on" {
+  expect errors_of(corner, 0.0, point => {
+    if 5.0 < point.y < 6.0 { point + vec2(0.2, 0.0) } else { point }
+  }) == [0.0, 0.2]
+}
+
+test "a clipped corner is measured from its tip, on both sides" {
+  // The corner is chamfered by 1 mm.
+  expect errors_of(corner, 0.0, point => {
+    point + vec2(-0.5, 0.5) * max(point.x - point.y - 19.0, 0.0)
+  }) == [0.707, 0.707]
+}
+
+test "an overshoot just past a corner counts against both sides" {
+  expect errors_of(corner, 0.0, point => {
+    if 0.1 < point.y < 0.2 { point + vec2(0.3, 0.0) } else { point }
+  }) == [0.3, 0.3]
+}
+
+test "turning back early is an error, though the tool never leaves the path" {
+  spike: [Str] = ["line x=20 y=0 feed=600", "line x=0 y=0 feed=600"]
+  expect errors_of(spike, 0.0, point => vec2(min(point.x, 19.5), point.y)) == [0.5, 0.5]
+}
+
+test "skipping a loop is an error, though the tool never leaves the path" {
+  expect errors_of(["arc center_x=1 center_y=0 degrees=360 feed=600"], 0.0, _ => vec2(0.0, 0.0))
+    == [2.0]
+}
+
+test "straying onto another cut doesn't hide the error" {
+  slot: [Str] = ["line x=20 y=0 feed=600", "line x=20 y=1 feed=600", "line x=0 y=1 feed=600"]
+  expect errors_of(slot, 0.0, point => {
+    if 5.0 < point.x < 6.0 { vec2(point.x, 1.0 - point.y) } else { point }
+  }) == [1.0, 0.0, 1.0]
+}
