@@ -1,0 +1,97 @@
+// Finds the new feeds, by slowing the segments that are out of tolerance and cutting again.
+import ./job { Feed, Job, Millimeters, Segment }
+import ./simulation { Outcome }
+
+// A path with some choice of feeds, and how it cut.
+pub data Attempt { path: List<Segment>, outcome: Outcome }
+
+pub data Revision { before: Attempt, after: Attempt }
+
+// The path is the job's, apart from feeds that are lower, but not past the minimum.
+spec fn is_only_slower(path: [Segment], job: Job) -> Bool {
+  path.size == job.path.size and every i, segment in path {
+    identical(segment.shape, job.path[i].shape)
+      and segment.line_number == job.path[i].line_number
+      and min(job.min_feed, job.path[i].feed) <= segment.feed <= job.path[i].feed
+  }
+}
+
+// Whatever is out of tolerance can't be slowed any further.
+spec fn is_settled(attempt: Attempt, job: Job) -> Bool {
+  attempt.outcome.errors.size == attempt.path.size and every i, segment in attempt.path {
+    attempt.outcome.errors[i] <= job.tolerance or segment.feed <= job.min_feed
+  }
+}
+
+pub fn revise(job: Job) -> Revision {
+  claim identical(result.before.path, job.path)
+  claim is_only_slower(result.after.path, job)
+  claim is_settled(result.after, job)
+  claim identical(result.before.outcome, simulation.cut(job.machine, job.path))
+  claim identical(result.after.outcome, simulation.cut(job.machine, result.after.path))
+
+  // A job that cuts well loses no time.
+  claim if result.before.outcome.errors.all(error => error <= job.tolerance) {
+    identical(result.after.path, job.path)
+  }
+
+  before = Attempt(job, job.path)
+  Revision { before, after: settle(job, before) }
+}
+
+fn Attempt.new(job: Job, take path: List<Segment>) -> Attempt {
+  outcome = simulation.cut(job.machine, path)
+  Attempt { path, outcome }
+}
+
+// Returns the indexes of the segments that are out of tolerance, in order.
+pub fn Attempt.offenders(self, job: Job) -> List<Int> {
+  claim every i: Int {
+    result.has(i) == (0 <= i < @outcome.errors.size and @outcome.errors[i] > job.tolerance)
+  }
+
+  var indexes = List<Int>()
+  for i, error in @outcome.errors {
+    if error > job.tolerance { indexes.push(i) }
+  }
+
+  indexes
+}
+
+// Slowing one segment changes how its neighbors are cut, so each round cuts the whole path again.
+fn settle(job: Job, start: Attempt) -> Attempt {
+  var attempt = start
+  while slow_offenders(job, attempt) is some(path) { attempt = Attempt(job, path) }
+  attempt
+}
+
+// Returns none if there's nothing left to slow.
+fn slow_offenders(job: Job, attempt: Attempt) -> List<Segment>? {
+  require attempt.outcome.errors.size == attempt.path.size
+  claim (result is none) == is_settled(attempt, job)
+  claim if result is some(slowed) {
+    slowed.size == attempt.path.size and every i, segment in slowed {
+      if attempt.outcome.errors[i] <= job.tolerance { segment.feed == attempt.path[i].feed }
+    }
+  }
+
+  var path = attempt.path, has_slowed = false
+  for i, error in attempt.outcome.errors {
+    if error > job.tolerance and path[i].feed > job.min_feed {
+      path[i].feed = lower_feed(job, path[i].feed, error)
+      has_slowed = true
+    }
+  }
+
+  if has_slowed { path } else { none }
+}
+
+// An error seldom falls faster than the square of the speed, so this step seldom goes too far. It's
+// at least a tenth, to be quick about an error that slowing doesn't help.
+fn lower_feed(job: Job, feed: Feed, error: Millimeters) -> Feed {
+  require feed > job.min_feed
+  claim job.min_feed <= result < feed
+
+  share = (F64(job.tolerance.units) / F64(error.units)).sqrt().clamp(0.5, 0.9)
+  (F64(feed) * share).to_int_clamped(job.min_feed, feed - 1)
+}
