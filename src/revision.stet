@@ -1,5 +1,6 @@
 // Finds the new feeds, by slowing the segments that are out of tolerance and cutting again.
 import ./job { Feed, Job, Millimeters, Segment }
+import ./recovery { Proposal, Search }
 import ./simulation { Outcome }
 
 // A path with some choice of feeds, and how it cut.
@@ -36,7 +37,8 @@ pub fn revise(job: Job) -> Revision {
   }
 
   before = Attempt(job, job.path)
-  Revision { before, after: settle(job, before) }
+  if before.offenders(job).is_empty() { return Revision { before, after: before } }
+  Revision { before, after: give_back(job, settle(job, before)) }
 }
 
 fn Attempt.new(job: Job, take path: List<Segment>) -> Attempt {
@@ -60,6 +62,8 @@ pub fn Attempt.offenders(self, job: Job) -> List<Int> {
 
 // Slowing one segment changes how its neighbors are cut, so each round cuts the whole path again.
 fn settle(job: Job, start: Attempt) -> Attempt {
+  claim if is_only_slower(start.path, job) { is_only_slower(result.path, job) }
+
   var attempt = start
   while slow_offenders(job, attempt) is some(path) { attempt = Attempt(job, path) }
   attempt
@@ -94,4 +98,41 @@ fn lower_feed(job: Job, feed: Feed, error: Millimeters) -> Feed {
 
   share = (F64(job.tolerance.units) / F64(error.units)).sqrt().clamp(0.5, 0.9)
   (F64(feed) * share).to_int_clamped(job.min_feed, feed - 1)
+}
+
+// Wins back feed that settling took needlessly. A round is kept only if, once it's settled in turn,
+// it saves time and adds no failure.
+fn give_back(job: Job, settled: Attempt) -> Attempt {
+  claim if is_only_slower(settled.path, job) { is_only_slower(result.path, job) }
+
+  failures = Set.of(settled.offenders(job))
+  var search = Search(job.path, settled.path), best = settled
+  loop {
+    round = search.propose(failures)
+    if round.is_empty() { return best }
+
+    trial = Attempt(job, with_proposals(job, best.path, round))
+    harmless = search.learn(round, trial.offenders(job).filter(i => not failures.has(i)))
+    if harmless.is_empty() { continue }
+
+    next = settle(job, Attempt(job, with_proposals(job, best.path, harmless)))
+    if next.outcome.seconds < best.outcome.seconds
+        and next.offenders(job).all(i => failures.has(i)) {
+      best = next
+    }
+  }
+}
+
+// Whatever is proposed, a feed only moves back toward the programmed one.
+fn with_proposals(job: Job, path: [Segment], proposals: [Proposal]) -> List<Segment> {
+  claim if is_only_slower(path, job) { is_only_slower(result, job) }
+  claim result.size == path.size and every i, segment in result { segment.feed >= path[i].feed }
+
+  var faster = copy path
+  for proposal in proposals {
+    edit segment = faster[proposal.index]
+    segment.feed = proposal.feed.clamp(segment.feed, job.path[proposal.index].feed)
+  }
+
+  faster
 }

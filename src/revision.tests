@@ -24,6 +24,18 @@ test "only the two segments at a corner are slowed" {
   expect after.outcome.seconds > before.outcome.seconds
 }
 
+test "a long line that only strayed because of a fillet keeps its feed" {
+  job = job_of([
+    "line x=200 y=0 feed=3000",
+    "arc center_x=200 center_y=2 degrees=90 feed=3000",
+    "line x=202 y=200 feed=3000",
+  ])
+
+  Revision { before, after } = revise(job)
+  expect before.offenders(job) == [0, 1, 2] and after.offenders(job).is_empty()
+  expect after.feeds().map(feed => feed < 3000) == [false, true, false]
+}
+
 test "an error that slowing doesn't help fails at the minimum feed" {
   job = job_of(["line x=5 y=0 feed=6000"], loose_machine)
   after = revise(job).after
