@@ -9,7 +9,7 @@ pub fn describe(job: Job, revised: Revision) -> Text {
   slowed = List.filled_by(job.path.size, i => is_slowed(revised, i)).count(is_so => is_so)
   lines: List<Text> = [
     segment_table(job, revised),
-    "Slowed {slowed} of {job.path.size.with_noun("segment", "segments")}.",
+    "Slowed {slowed.with_commas()} of {job.path.size.with_noun("segment", "segments")}.",
     "Cycle time: {after.outcome.seconds.to_fixed(3)} s (was {before.outcome.seconds.to_fixed(3)} s)",
     verdict(job, after),
   ]

@@ -1,0 +1,43 @@
+#!/bin/sh
+# Runs two large jobs through the built program, $PROGRAM, and checks every row that it prints.
+set -eu
+
+cat > head.job <<END
+goal tolerance=0.05 min_feed=200
+planner acceleration=2000 corner_jump=300
+x_axis mass=80 position_gain=70 velocity_gain=32000 integral_gain=2.5e6 feedforward=0.7 friction=60 backlash=0.02
+y_axis mass=25 position_gain=70 velocity_gain=10000 integral_gain=8e5 feedforward=0.7 friction=25 backlash=0.01
+start x=0 y=0
+END
+
+# Takes a file of segments, all of which can be brought within tolerance.
+check() {
+  cat head.job "$1" | "$PROGRAM" > out
+  awk -v expected="$(wc -l < "$1")" '
+    $1 ~ /^[0-9]+$/ {
+      rows++
+      if ($7 < $5) slowed++
+      if ($1 != rows || $7 > 6000 || $7 < 200 || $8 > 0.05) { print "bad row: " $0; bad = 1 }
+    }
+    END { exit bad || rows != expected + 0 || slowed == 0 || slowed > rows / 2 }' out
+}
+
+# A sheet of 60 parts.
+awk 'BEGIN {
+  for (part = 0; part < 60; part++) {
+    x = part % 10 * 70 + 5; y = int(part / 10) * 50 + 5
+    print "line x=" x " y=" y " feed=6000"
+    print "line x=" x + 40 " y=" y " feed=6000"
+    print "arc center_x=" x + 40 " center_y=" y + 15 " degrees=180 feed=6000"
+    print "line x=" x + 3 " y=" y + 30 " feed=6000"
+    print "arc center_x=" x + 3 " center_y=" y + 27 " degrees=90 feed=6000"
+    print "line x=" x " y=" y " feed=6000"
+  }
+}' > sheet
+check sheet
+
+# A wave in 20,000 short lines, as a CAM program would write it.
+LC_ALL=C awk 'BEGIN {
+  for (i = 1; i <= 20000; i++) printf "line x=%.3f y=%.3f feed=6000\n", i * 0.2, 10 * sin(i * 0.04)
+}' > wave
+check wave
