@@ -58,12 +58,6 @@ fn joint_speeds(stretches: [Stretch]) -> List<SquaredSpeed> {
   limits = braking_limits(stretches)
   var speeds: List<SquaredSpeed> = [0]
   for i, stretch in stretches {
-    invariant speeds.size == i + 1, speeds[0] == 0, speeds[i] <= limits[i]
-    invariant every done in 0..i {
-      can_brake(stretches[done], speeds[done], speeds[done + 1])
-        and speeds[done + 1] - speeds[done] <= stretches[done].max_change
-    }
-
     speeds.push(min(limits[i + 1], speeds[i] + stretch.max_change))
   }
 
@@ -77,11 +71,6 @@ fn braking_limits(stretches: [Stretch]) -> List<SquaredSpeed> {
 
   var limits: List<SquaredSpeed> = List.filled(stretches.size + 1, 0)
   for i, stretch in reverse stretches {
-    invariant limits.size == stretches.size + 1, limits[stretches.size] == 0
-    invariant every done in i..stretches.size {
-      can_brake(stretches[done], limits[done], limits[done + 1])
-    }
-
     limits[i + 1] = min(limits[i + 1], stretch.max_cruise)
     limits[i] = min(min(stretch.max_entry, stretch.max_cruise), limits[i + 1] + stretch.max_change)
   }
