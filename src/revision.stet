@@ -24,6 +24,13 @@ spec fn is_settled(attempt: Attempt, job: Job) -> Bool {
   }
 }
 
+// `later` takes no longer than `earlier`, and whatever was within tolerance still is.
+spec fn is_no_worse(later: Outcome, earlier: Outcome, job: Job) -> Bool {
+  not (later.seconds > earlier.seconds) and every i, error in later.errors {
+    if error > job.tolerance { earlier.errors.get(i) is some(was) and was > job.tolerance }
+  }
+}
+
 pub fn revise(job: Job) -> Revision {
   claim identical(result.before.path, job.path)
   claim is_only_slower(result.after.path, job)
@@ -104,6 +111,7 @@ fn lower_feed(job: Job, feed: Feed, error: Millimeters) -> Feed {
 // it saves time and adds no failure.
 fn give_back(job: Job, settled: Attempt) -> Attempt {
   claim if is_only_slower(settled.path, job) { is_only_slower(result.path, job) }
+  claim is_no_worse(result.outcome, settled.outcome, job)
 
   failures = Set.of(settled.offenders(job))
   var search = Search(job.path, settled.path), best = settled
@@ -117,7 +125,9 @@ fn give_back(job: Job, settled: Attempt) -> Attempt {
 
     next = settle(job, Attempt(job, with_proposals(job, best.path, harmless)))
     if next.outcome.seconds < best.outcome.seconds
-        and next.offenders(job).all(i => failures.has(i)) {
+        and next.offenders(job).all(i => best.outcome.errors[i] > job.tolerance) {
+      // An earlier round may have cured one of `failures`, and this one mustn't bring it back.
+      prove is_no_worse(next.outcome, best.outcome, job)
       best = next
     }
   }

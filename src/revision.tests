@@ -1,4 +1,5 @@
 import ./job { Machine }
+import ./job_file
 import ./samples { Strokes, drawn_path, ideal_axis, ideal_machine, path_of }
 import ./servo { Axis }
 
@@ -63,4 +64,52 @@ test "any path ends up within tolerance or at the minimum feed" (strokes: Stroke
     expect after.path[i].feed <= job.path[i].feed
     expect error <= 0.15 or after.path[i].feed == min(1000, job.path[i].feed)
   }
+}
+
+// Cutting the first arc at its programmed feed would save half a second, but push the last corner
+// to 0.1002 mm.
+const borderline_job = """
+  goal tolerance=0.1 min_feed=1000
+  planner acceleration=1000
+  x_axis mass=20 position_gain=70 velocity_gain=4000 feedforward=0.5 friction=20 backlash=0.05
+  y_axis mass=20 position_gain=50 velocity_gain=4000 integral_gain=2e5 feedforward=0.5 friction=0 backlash=0.05
+  start x=0 y=0
+  line x=-2 y=-4 feed=6000
+  arc center_x=-6 center_y=-6 degrees=180 feed=3000
+  line x=-6 y=-10 feed=3000
+  line x=-5.5 y=-9.5 feed=6000
+  arc center_x=-1.5 center_y=-7.5 degrees=180 feed=6000
+  line x=2.25 y=-6 feed=3000
+  """
+
+test "feed isn't given back at the price of a failure" {
+  job = job_file.parse(borderline_job)
+  expect revise(job).after.offenders(job).is_empty()
+}
+
+// The sixth segment fails after slowing, and one round of giving back happens to cure it. A later
+// round would save 0.02 s, but push it back to 0.0501 mm.
+const cured_job = """
+  goal tolerance=0.05 min_feed=1500
+  planner acceleration=3000 corner_jump=1200
+  x_axis mass=80 position_gain=50 velocity_gain=32000 feedforward=1 friction=60 backlash=0.02 feedback=scale
+  y_axis mass=20 position_gain=70 velocity_gain=4000 integral_gain=2e5 feedforward=0.7 friction=60 backlash=0
+  start x=0 y=0
+  line x=5 y=-10 feed=3000
+  line x=-5 y=-5 feed=6000
+  line x=-3 y=-5 feed=3000
+  arc center_x=-13 center_y=-5 degrees=-90 feed=3000
+  arc center_x=-13 center_y=-14 degrees=-90 feed=6000
+  line x=-9 y=-9 feed=6000
+  line x=-9 y=1 feed=6000
+  arc center_x=-8.5 center_y=1.5 degrees=180 feed=6000
+  line x=-10 y=4 feed=3000
+  line x=-14 y=4 feed=6000
+  arc center_x=-14.25 center_y=3.5 degrees=-90 feed=6000
+  """
+
+test "a failure that giving back has cured isn't brought back by a later round" {
+  job = job_file.parse(cured_job)
+  expect settle(job, Attempt(job, job.path)).offenders(job) == [0, 1, 4, 5, 7, 9, 10]
+  expect revise(job).after.offenders(job) == [0, 1, 4, 7, 9, 10]
 }
