@@ -31,12 +31,30 @@ spec fn is_no_worse(later: Outcome, earlier: Outcome, job: Job) -> Bool {
   }
 }
 
+// In one of the cuts that were really tried, the tool strayed too far on this segment while it
+// still had its programmed feed.
+spec fn has_strayed(job: Job, index: Int) -> Bool {
+  any simulation.cut(machine, tried) returned outcome {
+    identical(machine, job.machine)
+      and is_only_slower(tried, job)
+      and 0 <= index < tried.size
+      and outcome.errors.size == tried.size
+      and tried[index].feed == job.path[index].feed
+      and outcome.errors[index] > job.tolerance
+  }
+}
+
 pub fn revise(job: Job) -> Revision {
   claim identical(result.before.path, job.path)
   claim is_only_slower(result.after.path, job)
   claim is_settled(result.after, job)
   claim identical(result.before.outcome, simulation.cut(job.machine, job.path))
   claim identical(result.after.outcome, simulation.cut(job.machine, result.after.path))
+
+  // The feed is lowered only where the tool strays too far.
+  claim every i, segment in result.after.path {
+    if segment.feed < job.path[i].feed { has_strayed(job, i) }
+  }
 
   // A job that cuts well loses no time.
   claim if result.before.outcome.errors.all(error => error <= job.tolerance) {
@@ -69,11 +87,33 @@ pub fn Attempt.offenders(self, job: Job) -> List<Int> {
 
 // Slowing one segment changes how its neighbors are cut, so each round cuts the whole path again.
 fn settle(job: Job, start: Attempt) -> Attempt {
-  claim if is_only_slower(start.path, job) { is_only_slower(result.path, job) }
+  proved require is_only_slower(start.path, job), start.outcome.errors.size == start.path.size
+  claim is_only_slower(result.path, job)
+
+  // A claim only sees the cuts that this call makes, so the caller answers for `start`.
+  claim every i in 0..job.path.size {
+    if is_slowed_or_astray(result, job, i) {
+      is_slowed_or_astray(start, job, i) or has_strayed(job, i)
+    }
+  }
 
   var attempt = start
-  while slow_offenders(job, attempt) is some(path) { attempt = Attempt(job, path) }
+  while slow_offenders(job, attempt) is some(path) {
+    invariant is_only_slower(attempt.path, job), attempt.outcome.errors.size == attempt.path.size
+    invariant every i in 0..job.path.size {
+      if is_slowed_or_astray(attempt, job, i) {
+        is_slowed_or_astray(start, job, i) or has_strayed(job, i)
+      }
+    }
+
+    attempt = Attempt(job, path)
+  }
+
   attempt
+}
+
+spec fn is_slowed_or_astray(attempt: Attempt, job: Job, index: Int) -> Bool {
+  attempt.path[index].feed < job.path[index].feed or attempt.outcome.errors[index] > job.tolerance
 }
 
 // Returns none if there's nothing left to slow.
@@ -84,6 +124,11 @@ fn slow_offenders(job: Job, attempt: Attempt) -> List<Segment>? {
     slowed.size == attempt.path.size and every i, segment in slowed {
       if attempt.outcome.errors[i] <= job.tolerance { segment.feed == attempt.path[i].feed }
     }
+  }
+
+  // Feeds are positive whole numbers, so the rounds can't go on forever.
+  claim if result is some(slowed) {
+    slowed.sum(segment => segment.feed) < attempt.path.sum(segment => segment.feed)
   }
 
   var path = attempt.path, has_slowed = false
@@ -110,12 +155,26 @@ fn lower_feed(job: Job, feed: Feed, error: Millimeters) -> Feed {
 // Wins back feed that settling took needlessly. A round is kept only if, once it's settled in turn,
 // it saves time and adds no failure.
 fn give_back(job: Job, settled: Attempt) -> Attempt {
-  claim if is_only_slower(settled.path, job) { is_only_slower(result.path, job) }
+  proved require is_only_slower(settled.path, job)
+  claim is_only_slower(result.path, job)
+  claim every i, segment in result.path {
+    if segment.feed < job.path[i].feed {
+      settled.path[i].feed < job.path[i].feed or has_strayed(job, i)
+    }
+  }
+
   claim is_no_worse(result.outcome, settled.outcome, job)
 
   failures = Set.of(settled.offenders(job))
   var search = Search(job.path, settled.path), best = settled
   loop {
+    invariant is_only_slower(best.path, job)
+    invariant every i, segment in best.path {
+      if segment.feed < job.path[i].feed {
+        settled.path[i].feed < job.path[i].feed or has_strayed(job, i)
+      }
+    }
+
     round = search.propose(failures)
     if round.is_empty() { return best }
 

@@ -37,6 +37,16 @@ test "a long line that only strayed because of a fillet keeps its feed" {
   expect after.feeds().map(feed => feed < 3000) == [false, true, false]
 }
 
+test "a failure doesn't slow the segments that cut well" {
+  job = job_of(
+    ["line x=0 y=20 feed=3000", "line x=0 y=30 feed=3000", "line x=5 y=30 feed=3000"],
+    loose_machine,
+  )
+
+  after = revise(job).after
+  expect after.feeds()[0] == 3000 and after.offenders(job).has(2)
+}
+
 test "an error that slowing doesn't help fails at the minimum feed" {
   job = job_of(["line x=5 y=0 feed=6000"], loose_machine)
   after = revise(job).after
