@@ -2,6 +2,7 @@
 import ./geometry { Point, Shape }
 import ./job { Machine, Segment, max_feed }
 import ./lookahead { Ramp, SquaredSpeed, Stretch, is_drivable }
+import ./physics { can_change_speed, can_follow, can_take_corner }
 
 // One segment's part of the plan. Times are in seconds, and speeds in mm/s.
 pub type Move {
@@ -25,6 +26,17 @@ pub fn plan(machine: Machine, path: [Segment]) -> List<Move> {
     result[0].ramp.entry == 0 and result[result.size - 1].ramp.exit == 0
   }
 
+  // No corner or arc is taken too fast, and each move is long enough to climb and then to brake.
+  claim every i in 1..result.size {
+    can_take_corner(machine, path[i - 1].shape, path[i].shape, result[i].ramp.entry)
+  }
+
+  claim every move in result { can_follow(machine, move.shape, move.ramp.peak) }
+  claim every move in result {
+    Ramp { entry, peak, exit } = move.ramp
+    can_change_speed(machine, move.shape, (peak - entry) + (peak - exit))
+  }
+
   ramps = lookahead.ramps(List.filled_by(path.size, i => stretch_at(machine, path, i)))
   var moves = List<Move>()
   for i, segment in path {
@@ -43,6 +55,11 @@ pub fn plan(machine: Machine, path: [Segment]) -> List<Move> {
 fn stretch_at(machine: Machine, path: [Segment], index: Int) -> Stretch {
   require 0 <= index < path.size
   claim result.max_cruise <= path[index].feed * path[index].feed
+  claim can_follow(machine, path[index].shape, result.max_cruise)
+  claim can_change_speed(machine, path[index].shape, result.max_change)
+  claim if index > 0 {
+    can_take_corner(machine, path[index - 1].shape, path[index].shape, result.max_entry)
+  }
 
   Segment { shape, feed, .. } = path[index]
   acceleration = acceleration_on(machine, shape)
@@ -66,16 +83,22 @@ fn acceleration_on(machine: Machine, shape: Shape) -> F64 {
 }
 
 fn corner_limit(machine: Machine, before: Shape, after: Shape) -> SquaredSpeed {
+  claim can_take_corner(machine, before, after, result)
+
   // A drawing's rounded coordinates leave kinks of up to about this, in radians, at a smooth joint.
   smooth = 0.001
   turn = (after.direction_at(0.0) - before.direction_at(1.0)).length()
   if turn <= smooth { return max_feed * max_feed }
-  squared_speed((machine.corner_jump / 60.0 / turn).powi(2))
+  speed = machine.corner_jump / 60.0 / turn
+  squared_speed(speed * speed)
 }
 
 // Converts a limit from (mm/s)², rounding down. One that allows a climb to the highest feed and a
 // stop from it holds nothing back, so it needn't be any larger.
 fn squared_speed(limit: F64) -> SquaredSpeed {
+  claim result <= 2 * max_feed * max_feed
+  claim if 0.0 <= limit <= 1e40 { F64(result) <= limit * 3600.0 }
+
   (limit * 3600.0).floor().to_int_clamped(0, 2 * max_feed * max_feed)
 }
 
