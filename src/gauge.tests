@@ -1,3 +1,4 @@
+import math { pi, tau }
 import vectors { vec2 }
 import ./samples { ideal_machine, path_of }
 
@@ -50,6 +51,30 @@ test "turning back early is an error, though the tool never leaves the path" {
 test "skipping a loop is an error, though the tool never leaves the path" {
   expect errors_of(["arc center_x=1 center_y=0 degrees=360 feed=600"], 0.0, _ => vec2(0.0, 0.0))
     == [2.0]
+}
+
+test "cutting across any quarter of a circle is an error, though the tool never leaves the path" {
+  // The tool waits at the start of the quarter, and then leaps to its end.
+  circle = "arc center_x=-10 center_y=0 degrees={each(360, -360)} feed=6000"
+  from = F64(each(1..6) * 45).to_radians()
+  expect errors_of([circle], 0.0, point => {
+    angle = point.y.atan2(point.x + 10.0).floor_mod(tau)
+    held = if angle < from + pi / 4.0 { from } else { from + pi / 2.0 }
+    if from < angle < from + pi / 2.0 { vec2(held.cos() - 1.0, held.sin()) * 10.0 } else { point }
+  }) == [2.929]  // This is 10 × (1 - cos 45°).
+}
+
+test "an arc's landmarks are its ends and the fewest even steps of at most 45°" {
+  degrees = each(-360..=360)
+  if degrees == 0 { return }
+  shape = path_of(["arc center_x=-10 center_y=0 degrees={degrees} feed=600"])[0].shape
+  landmarks = landmarks_of(shape)
+  steps = degrees.abs().ceil_div(45)
+  expect landmarks.size == steps + 1
+  for i, landmark in landmarks {
+    angle = (F64(degrees * i) / F64(steps)).to_radians()
+    expect (landmark.point - vec2(angle.cos() - 1.0, angle.sin()) * 10.0).length() < 1e-9
+  }
 }
 
 test "straying onto another cut doesn't hide the error" {

@@ -15,6 +15,9 @@ pub data Outcome { errors: List<Millimeters>, seconds: F64 }
 
 pub fn cut(machine: Machine, path: [Segment]) -> Outcome {
   claim result.errors.size == path.size
+  claim if motion.plan(machine, path).last() is some(move) {
+    identical(result.seconds, move.ends_at)
+  }
 
   moves = motion.plan(machine, path)
   seconds = moves.last()?.ends_at else return Outcome { errors: [], seconds: 0.0 }

@@ -1,5 +1,6 @@
-// The expected errors come from control theory, and not from running the program.
-import ./samples { ideal_axis, ideal_machine, path_of }
+// The expected errors come from control theory or a plain model, and not from running the program.
+import ./geometry { Line, Point, Shape }
+import ./samples { Strokes, drawn_path, ideal_axis, ideal_machine, path_of }
 import ./servo { Axis }
 
 fn errors_with(x: Axis, y: Axis, lines: [Str]) -> List<F64> {
@@ -13,6 +14,12 @@ test "matched axes cut a diagonal exactly, and mismatched gains cut beside it" {
 
   // This is speed × sin(2 × 45°) / 2 × (1/40 - 1/50).
   expect errors_with(ideal_axis, Axis { ..ideal_axis, position_gain: 40.0 }, diagonal) == [0.25]
+}
+
+test "a slow axis gets time to reach the end, however fast the other is" {
+  slow = Axis { ..ideal_axis, position_gain: 2.0 }
+  expect errors_with(slow, ideal_axis, ["line x=10 y=0 feed=6000"]) == [0.0]
+  expect errors_with(ideal_axis, slow, ["line x=0 y=10 feed=6000"]) == [0.0]
 }
 
 test "a circle shrinks by the loop's gain at its frequency" {
@@ -59,4 +66,117 @@ test "a corner is rounded off less at a lower feed" {
 
   // Integrating the continuous loop through this corner misses the tip by 0.00959 mm.
   expect errors[2] == 0.0096
+}
+
+table Drive | axis: Axis {
+  ideal     | ideal_axis
+  sluggish  | Axis { ..ideal_axis, position_gain: 8.0 }
+  ringing   | Axis { ..ideal_axis, mass: 200.0, velocity_gain: 5000.0, feedforward: 1.0 }
+  sticky    | Axis { ..ideal_axis, velocity_gain: 2000.0, friction: 150.0 }
+  loose     | Axis { ..ideal_axis, backlash: 0.3, feedback: :scale }
+}
+
+// The rest of this file is a plain model of the measurement, written from README.md and NOTES.md.
+// It keeps the tool's whole track, and shares no code or constant with `cut` or the gauge.
+data Sample { time: F64, from: Point, tool: Point }
+
+fn model_response(machine: Machine) -> F64 {
+  times =
+    [machine.x, machine.y].map(axis => 1.0 / axis.position_gain + axis.mass / axis.velocity_gain)
+  max(times[0], times[1])
+}
+
+fn model_track(machine: Machine, moves: [motion.Move]) -> List<Sample> {
+  var tool = moves[0].shape.point_at(0.0), track = List<Sample>()
+  var x = Servo(machine.x, tool.x), y = Servo(machine.y, tool.y)
+  until = moves[moves.size - 1].ends_at + 20.0 * model_response(machine)
+  while F64(track.size) * 0.000_25 < until {
+    time = F64(track.size + 1) * 0.000_25
+    move = moves.last_where(move => move.starts_at < time) else panic("the first starts at 0")
+    x.follow(move.position_at(time).x)
+    y.follow(move.position_at(time).y)
+    track.push(Sample { time, from: tool, tool: vec2(x.tool, y.tool) })
+    tool = vec2(x.tool, y.tool)
+  }
+
+  track
+}
+
+fn model_landmarks(shape: Shape) -> List<Point> {
+  var steps = 1
+  while shape is :arc(curve) and curve.sweep.abs().to_degrees() > 45.001 * F64(steps) { steps += 1 }
+  List.filled_by(steps + 1, i => shape.point_at(F64(i) / F64(steps)))
+}
+
+fn model_errors(moves: [motion.Move], track: [Sample], margin: F64) -> List<F64> {
+  var seen = moves.map(_ => List<Sample>()), errors = moves.map(_ => 0.0)
+  var is_left = moves.map(_ => false)
+  for sample in track {
+    var watched = List<(Int, F64)>()
+    for i, move in moves {
+      if move.starts_at - margin <= sample.time and not is_left[i] {
+        watched.push((i, move.shape.distance_to(sample.tool)))
+      }
+    }
+
+    // A tie goes to the later segment.
+    (nearest, stray) =
+      watched.reversed().min_by(entry => entry.1) else panic("one is always watched")
+    for (i, distance) in watched {
+      seen[i].push(sample)
+      if distance <= 2.0 * stray { errors[i] = max(errors[i], stray) }
+      if i < nearest and moves[i].ends_at + margin < sample.time { is_left[i] = true }
+    }
+  }
+
+  for i, move in moves {
+    for landmark in model_landmarks(move.shape) {
+      errors[i] = max(errors[i], miss(seen[i], landmark))
+    }
+  }
+
+  errors
+}
+
+// Returns how close the track comes to a point.
+fn miss(track: [Sample], point: Point) -> F64 {
+  var nearest = F64.infinity()
+  for sample in track {
+    nearest = min(nearest, Line { from: sample.from, to: sample.tool }.distance_to(point))
+  }
+
+  nearest
+}
+
+test "the errors are those of a plain model" (strokes: Strokes, x: Drive, y: Drive, stops: Bool) {
+  set_time_limit(120s)
+  corner_jump = if stops { 0.0 } else { 600.0 }
+  machine = Machine { ..ideal_machine, x: x.axis, y: y.axis, corner_jump }
+  path = drawn_path(strokes)
+  moves = motion.plan(machine, path)
+  expected = model_errors(moves, model_track(machine, moves), 5.0 * model_response(machine))
+  for i, error in cut(machine, path).errors {
+    expect F64(error.units) == (expected[i] * 10_000.0).round()
+  }
+}
+
+// This is the harm, whichever segments the tool is compared with and whichever gets the blame.
+test "the tool is never further off than the errors say" (strokes: Strokes, x: Drive, y: Drive) {
+  set_time_limit(120s)
+  machine = Machine { ..ideal_machine, x: x.axis, y: y.axis }
+  path = drawn_path(strokes)
+  track = model_track(machine, motion.plan(machine, path))
+  allowed = cut(machine, path).errors.map(error => (F64(error.units) + 0.501) / 10_000.0)
+  for sample in track {
+    var is_covered = false
+    for i, segment in path {
+      if segment.shape.distance_to(sample.tool) <= allowed[i] { is_covered = true }
+    }
+
+    expect is_covered
+  }
+
+  for i, segment in path {
+    for landmark in model_landmarks(segment.shape) { expect miss(track, landmark) <= allowed[i] }
+  }
 }
