@@ -20,6 +20,22 @@ fn report_error(exit_code: u8, message: Str) -> u8 {
 }
 
 fn main() -> u8 {
+  claim before revision.revise(given) {
+    last job_file.parse(_) returned job and identical(given, job)
+  }
+
+  claim after job_file.parse(_) returned _ { revision.revise called }
+
+  // Unless the output is lost, it's the report of that revision, and the exit code is 1 if any
+  // segment is out of tolerance and otherwise 0.
+  claim if result != 3 {
+    every revision.revise(job) returned revised {
+      has_failure = revised.after.outcome.errors.any(error => error > job.tolerance)
+      result == (if has_failure { 1 } else { 0 })
+        and io.printed() == report.describe(job, revised).bytes
+    }
+  }
+
   options = cli.read<Options>("contour") catch e { return cli.report(e) }
   input = (io.reader_or_stdin(options.job?.path()).read_all()) catch e {
     return report_error(bad_input, "{e}")

@@ -55,6 +55,37 @@ test "a failure is named, and the exit code is 1" with scenarios {
   })
 }
 
+test "failures between good segments are named, and the exit code is 1" with scenarios {
+  input = """
+    goal tolerance=0.05 min_feed=600
+    planner acceleration=1000
+    x_axis mass=10 position_gain=50 velocity_gain=20000 friction=0 backlash=0
+    y_axis mass=10 position_gain=50 velocity_gain=20000 friction=0 backlash=0
+    start x=0 y=0
+    line x=10 y=0 feed=1200
+    line x=20 y=0 feed=1200
+
+    line x=20 y=10 feed=300
+    line x=20 y=20 feed=1200
+    """
+  stdout = """
+    #  shape    to x    to y  feed   error  new feed  new error  result
+    1  line   10.000   0.000  1200  0.0000      1200     0.0000  kept
+    2  line   20.000   0.000  1200  0.0807       600     0.0610  FAILED
+    3  line   20.000  10.000   300  0.0807       300     0.0610  FAILED
+    4  line   20.000  20.000  1200  0.0000      1200     0.0000  kept
+
+    Slowed 1 of 4 segments.
+    Cycle time: 4.036 s (was 3.538 s)
+    FAILED: segment 2 (input line 7) is off by 0.0610 mm at 600 mm/min, and the tolerance is 0.0500 mm.
+    FAILED: segment 3 (input line 9) is off by 0.0610 mm at 300 mm/min, and the tolerance is 0.0500 mm.
+
+    """
+  with_tool(() => {
+    expect run_command("", input: input) == CommandResult { exit_code: 1, stdout }
+  })
+}
+
 test "entering the printed feeds gives the printed errors and cycle time" with scenarios {
   with_tool(() => {
     first = run_command("bracket").stdout
@@ -86,6 +117,8 @@ test "input that can't be used gets a message, and the exit code is 2" with scen
       == CommandResult { exit_code: 2, stderr: "contour: there's no goal line\n" }
     expect run_command("", input: "\nstart x=0")
       == CommandResult { exit_code: 2, stderr: "contour: line 2: y is missing\n" }
+    expect run_command("--fast")
+      == CommandResult { exit_code: 2, stderr: "contour: unknown option --fast (see --help)\n" }
     expect run_command("--help").stdout.contains("usage")
   })
 }

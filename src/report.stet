@@ -2,9 +2,11 @@
 import unicode
 import ./geometry { Shape }
 import ./job { Job }
-import ./revision { Revision }
+import ./revision { Attempt, Revision }
 
 pub fn describe(job: Job, revised: Revision) -> Text {
+  claim result.ends_with(verdict(job, revised.after))
+
   Revision { before, after } = revised
   slowed = List.filled_by(job.path.size, i => is_slowed(revised, i)).count(is_so => is_so)
   lines: List<Text> = [
@@ -62,17 +64,23 @@ fn coordinate(value: F64) -> Text {
   if value.abs() < 0.0005 { "0.000" } else { value.to_fixed(3) }
 }
 
-fn verdict(job: Job, after: revision.Attempt) -> Text {
+fn verdict(job: Job, after: Attempt) -> Text {
+  // Any segments that are out of tolerance are named in order, and then nothing else is said.
+  claim if after.outcome.errors.any(error => error > job.tolerance) {
+    result.bytes == after.offenders(job).flat_map(i => failure_line(job, after, i).bytes)
+  }
+
   failures = after.offenders(job)
   if failures.is_empty() { return "Every segment is within {job.tolerance} mm.\n" }
 
   var text = ""
-  for i in failures {
-    segment = after.path[i]
-    text.add("FAILED: segment {i + 1} (input line {segment.line_number}) ")
-    text.add("is off by {after.outcome.errors[i]} mm at {segment.feed} mm/min, ")
-    text.add("and the tolerance is {job.tolerance} mm.\n")
-  }
-
+  for i in failures { text.add(failure_line(job, after, i)) }
   text
+}
+
+fn failure_line(job: Job, after: Attempt, index: Int) -> Text {
+  segment = after.path[index]
+  "FAILED: segment {index + 1} (input line {segment.line_number}) "
+    + "is off by {after.outcome.errors[index]} mm at {segment.feed} mm/min, "
+    + "and the tolerance is {job.tolerance} mm.\n"
 }

@@ -35,6 +35,12 @@ expect_exit 1 "$PROGRAM" < loose.job
 expect_text out 'FAILED: segment 1 (input line 6)'
 expect_text out 'FAILED: segment 2 (input line 7)'
 
+# Lost output outranks a failure, since the names of the failures are lost with it.
+if [ -w /dev/full ]; then
+  expect_exit 3 sh -c '"$0" loose.job > /dev/full' "$PROGRAM"
+  expect_text err 'the output is incomplete'
+fi
+
 expect_exit 2 "$PROGRAM" missing
 expect_text err 'no such file or folder'
 
