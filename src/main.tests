@@ -1,5 +1,6 @@
 // These tests run the real main on a simulated machine.
 import server/scenarios { CommandResult, run_command, start_command }
+import ./simulation
 
 const straight_job = """
   goal tolerance=0.05 min_feed=600
@@ -128,5 +129,109 @@ test "a reader that goes away ends the tool with 141" with scenarios {
     process = start_command("straight")
     process.close_output()
     expect process.wait_for_exit(1m) == 141
+  })
+}
+
+// Generated jobs lie on a grid of whole millimeters, so that where each segment ends can be worked
+// out here without the program's geometry.
+type Offset = Int where -4 <= it <= 4
+type Quarters = Int where -4 <= it <= 4 and it != 0
+
+table Speed     | feed: Int {
+  below_minimum | 400
+  at_minimum    | 600
+  fast          | 6000
+}
+
+// The offset leads to a line's end or an arc's center.
+data Step { right: Offset, up: Offset, quarters: Quarters?, speed: Speed, has_comment: Bool }
+  where right != 0 or up != 0
+
+type Steps = List<Step> where 1 <= it.size <= 6
+
+data Entered { line_number: Int, shape: Text, x: Int, y: Int, feed: Int }
+data Drawing { text: Text, segments: List<Entered> }
+
+fn draw(steps: [Step], feeds: [Int]) -> Drawing {
+  var text = """
+    goal tolerance=0.1 min_feed=600
+    planner acceleration=1000 corner_jump=300
+    x_axis mass=20 position_gain=70 velocity_gain=8000 feedforward=0.5 friction=20 backlash=0.05
+    y_axis mass=10 position_gain=50 velocity_gain=4000 feedforward=0.5 friction=10 backlash=0.02
+    start x=3 y=-2
+
+    """
+  var segments = List<Entered>(), x = 3, y = -2
+  for i, step in steps {
+    if step.has_comment { text.add("# line x=99 y=99 feed=1\n") }
+    x += step.right
+    y += step.up
+    if step.quarters is some(quarters) {
+      text.add("arc center_x={x} center_y={y} degrees={quarters * 90}")
+      var spoke = (-step.right, -step.up)
+      for _ in 0..quarters.floor_mod(4) { spoke = (-spoke.1, spoke.0) }
+      x += spoke.0
+      y += spoke.1
+    } else {
+      text.add("line x={x} y={y}")
+    }
+
+    text.add(" feed={feeds[i]}\n")
+    shape = if step.quarters is none { "line" } else { "arc" }
+    segments.push(Entered { line_number: text.count("\n"), shape, x, y, feed: feeds[i] })
+  }
+
+  Drawing { text, segments }
+}
+
+fn cells(line: Str) -> List<Text> { line.words().map(word => "{word}") }
+
+test "what's printed for any job keeps the rules" (steps: Steps) with scenarios {
+  set_time_limit(120s)
+  drawing = draw(steps, steps.map(step => step.speed.feed))
+  with_tool(() => {
+    run = run_command("", input: drawing.text)
+    lines = run.stdout.lines()
+    rows = lines[1..=steps.size].map(line => cells(line))
+    new_feeds = rows.map(row => row[6].to_int() else panic("a feed is a whole number"))
+
+    // These two cut the programmed feeds and the printed ones.
+    job = job_file.parse(drawing.text)
+    before = simulation.cut(job.machine, job.path)
+    after = simulation.cut(job.machine, job_file.parse(draw(steps, new_feeds).text).path)
+
+    var failures = List<Text>(), slowed = 0
+    for i, entered in drawing.segments {
+      Entered { line_number, shape, x, y, feed } = entered
+      expect min(feed, 600) <= new_feeds[i] <= feed
+      var verdict = "kept"
+      if new_feeds[i] < feed {
+        verdict = "slowed"
+        slowed += 1
+      }
+
+      if after.errors[i] > 0.1 {
+        verdict = "FAILED"
+        failures.push(
+          "FAILED: segment {i + 1} (input line {line_number}) is off by {after.errors[i]} mm "
+            + "at {min(feed, 600)} mm/min, and the tolerance is 0.1000 mm."
+        )
+      }
+
+      expect rows[i].join(" ")
+        == "{i + 1} {shape} {x}.000 {y}.000 {feed} {before.errors[i]} "
+          + "{new_feeds[i]} {after.errors[i]} {verdict}"
+    }
+
+    [gap, count, time, ..] = lines[steps.size + 1..] else panic("a summary follows the table")
+    expect gap == "" and count.starts_with("Slowed {slowed} of {steps.size} segment")
+    expect time == "Cycle time: {after.seconds.to_fixed(3)} s (was {before.seconds.to_fixed(3)} s)"
+
+    ending = lines[steps.size + 4..].join("\n")
+    if failures.is_empty() {
+      expect ending == "Every segment is within 0.1000 mm." and run.exit_code == 0
+    } else {
+      expect ending == failures.join("\n") and run.exit_code == 1
+    }
   })
 }
