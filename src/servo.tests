@@ -39,6 +39,33 @@ test "friction holds the axis until the force is stronger" {
   expect servo.tool > 0.0
 }
 
+test "a cycle's push moves the mass as many tiny steps would, through a stop or a reversal" {
+  // Friction is 50 N, which alone would take 1.25 mm/s off the speed in one cycle.
+  start_speed = each(-3.0, -0.5, 0.0, 0.5, 1.5, 3.0)
+  force = each(-200_000.0, -40_000.0, 0.0, 40_000.0, 200_000.0)
+  var servo = Servo(Axis { ..ideal_axis, friction: 50.0 }, 0.0)
+  servo.speed = start_speed
+  servo.push(force)
+
+  var position = 0.0, speed = start_speed
+  tiny = cycle_seconds / 10_000.0
+  for _ in 0..10_000 {
+    speed += force / 10.0 * tiny
+    speed -= speed.clamp(-5000.0 * tiny, 5000.0 * tiny)
+    position += speed * tiny
+  }
+
+  expect servo.speed.is_near(speed, 1e-3) and servo.motor.is_near(position, 1e-6)
+}
+
+test "an axis that's told to stay where it is doesn't move" {
+  var servo = Servo(Axis { ..ideal_axis, integral_gain: 1e6, feedforward: 1.0 }, 7.0)
+  for _ in 0..100 {
+    servo.follow(7.0)
+    expect servo.tool == 7.0
+  }
+}
+
 test "after a reversal the tool stands still until the motor has crossed the slack" {
   var servo = Servo(Axis { ..ideal_axis, backlash: 0.1 }, 0.0)
   _ = servo.cruise(10.0)

@@ -73,6 +73,7 @@ table Drive | axis: Axis {
   sluggish  | Axis { ..ideal_axis, position_gain: 8.0 }
   ringing   | Axis { ..ideal_axis, mass: 200.0, velocity_gain: 5000.0, feedforward: 1.0 }
   sticky    | Axis { ..ideal_axis, velocity_gain: 2000.0, friction: 150.0 }
+  dragging  | Axis { ..ideal_axis, viscous_friction: 200_000.0, mass: 100.0 }
   loose     | Axis { ..ideal_axis, backlash: 0.3, feedback: :scale }
 }
 
