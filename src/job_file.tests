@@ -64,6 +64,37 @@ test "a value that's out of range is refused" {
     == "3: with this mass and these gains, the axis is unstable at any feed"
 }
 
+test "zero may be given wherever there's none of something" {
+  field = each(
+    "corner_jump=600",
+    "integral_gain=9e5",
+    "feedforward=0.5",
+    "friction=40",
+    "viscous_friction=80",
+    "backlash=0.02",
+  )
+
+  name = field.cut('=').0
+  expect mistake_after(field, "{name}=0") == "nothing"
+  expect mistake_after(field, "{name}=-0.001").contains("{name} must be a number from 0 to")
+}
+
+// The planner's claims only hold for numbers that aren't negative or enormous.
+test "a number is accepted to the end of its range, and no further" {
+  (field, inside, outside) = each(
+    ("acceleration=1000", "1", "0.999"),
+    ("acceleration=1000", "1e6", "1000001"),
+    ("corner_jump=600", "1e6", "1000001"),
+    ("center_y=5", "1e6", "1000001"),
+    ("center_y=5", "-1e6", "-1000001"),
+    ("feedforward=0.5", "1", "1.001"),
+  )
+
+  name = field.cut('=').0
+  expect mistake_after(field, "{name}={inside}") == "nothing"
+  expect mistake_after(field, "{name}={outside}").contains("{name} must be a number from")
+}
+
 test "a segment that goes nowhere is refused" {
   expect mistake_after("line x=10", "line x=0") == "6: the length must be at least 0.001 mm"
   expect mistake_after("degrees=90", "degrees=0") == "7: the length must be at least 0.001 mm"
