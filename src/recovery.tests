@@ -1,3 +1,4 @@
+import ./job { Feed }
 import ./samples { path_of }
 
 // Makes a search over lines that end at these x, which were slowed from 6000 to 1000.
@@ -23,4 +24,31 @@ test "the search ends within 5% of the highest feed that works" {
 
   expect search.propose(Set()).is_empty()
   expect limit * 95 / 100 <= best <= limit
+}
+
+test "a proposal's gain is the time that the segment would save at its feed" {
+  // 100 mm takes 6 s at 1000 mm/min, and 1 s at 6000.
+  round = search_over([100.0]).propose(Set())
+  expect round.map(proposal => (proposal.feed, proposal.seconds_saved.round_to(9))) == [(6000, 5.0)]
+}
+
+test "harm is blamed on the nearest proposal alone" {
+  var search = search_over([10.0, 20.0, 30.0, 40.0, 50.0, 60.0, 70.0])
+  round = search.propose(Set())
+  expect round.map(proposal => proposal.index) == [0, 3, 6]
+
+  (harmed, harmless) = each((1, [3, 6]), (2, [0, 6]), (4, [0, 6]), (5, [0, 3]))
+  expect search.learn(round, [harmed]).map(proposal => proposal.index) == harmless
+}
+
+// A real error can rise and fall with the feed, so these verdicts follow no pattern.
+test "the search ends whatever the trials say" (slowed: Feed, verdicts: [Bool; 11]) {
+  programmed = path_of(["line x=1e6 y=0 feed=1000000"])
+  var search = Search(programmed, [Segment { ..programmed[0], feed: slowed }])
+  for is_harmed in verdicts {
+    round = search.propose(Set())
+    _ = search.learn(round, round.filter(_ => is_harmed).map(proposal => proposal.index))
+  }
+
+  expect search.propose(Set()).is_empty()
 }
