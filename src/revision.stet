@@ -88,7 +88,9 @@ pub fn Attempt.offenders(self, job: Job) -> List<Int> {
 // Slowing one segment changes how its neighbors are cut, so each round cuts the whole path again.
 fn settle(job: Job, start: Attempt) -> Attempt {
   proved require is_only_slower(start.path, job), start.outcome.errors.size == start.path.size
-  claim is_only_slower(result.path, job)
+  proved require identical(start.outcome, simulation.cut(job.machine, start.path))
+  claim is_only_slower(result.path, job), is_settled(result, job)
+  claim identical(result.outcome, simulation.cut(job.machine, result.path))
 
   // A claim only sees the cuts that this call makes, so the caller answers for `start`.
   claim every i in 0..job.path.size {
@@ -100,6 +102,7 @@ fn settle(job: Job, start: Attempt) -> Attempt {
   var attempt = start
   while slow_offenders(job, attempt) is some(path) {
     invariant is_only_slower(attempt.path, job), attempt.outcome.errors.size == attempt.path.size
+    invariant identical(attempt.outcome, simulation.cut(job.machine, attempt.path))
     invariant every i in 0..job.path.size {
       if is_slowed_or_astray(attempt, job, i) {
         is_slowed_or_astray(start, job, i) or has_strayed(job, i)
@@ -155,8 +158,10 @@ fn lower_feed(job: Job, feed: Feed, error: Millimeters) -> Feed {
 // Wins back feed that settling took needlessly. A round is kept only if, once it's settled in turn,
 // it saves time and adds no failure.
 fn give_back(job: Job, settled: Attempt) -> Attempt {
-  proved require is_only_slower(settled.path, job)
-  claim is_only_slower(result.path, job)
+  proved require is_only_slower(settled.path, job), is_settled(settled, job)
+  proved require identical(settled.outcome, simulation.cut(job.machine, settled.path))
+  claim is_only_slower(result.path, job), is_settled(result, job)
+  claim identical(result.outcome, simulation.cut(job.machine, result.path))
   claim every i, segment in result.path {
     if segment.feed < job.path[i].feed {
       settled.path[i].feed < job.path[i].feed or has_strayed(job, i)
@@ -168,7 +173,8 @@ fn give_back(job: Job, settled: Attempt) -> Attempt {
   failures = Set.of(settled.offenders(job))
   var search = Search(job.path, settled.path), best = settled
   loop {
-    invariant is_only_slower(best.path, job)
+    invariant is_only_slower(best.path, job), is_settled(best, job)
+    invariant identical(best.outcome, simulation.cut(job.machine, best.path))
     invariant every i, segment in best.path {
       if segment.feed < job.path[i].feed {
         settled.path[i].feed < job.path[i].feed or has_strayed(job, i)
