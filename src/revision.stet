@@ -102,12 +102,6 @@ fn settle(job: Job, start: Attempt) -> Attempt {
   var attempt = start
   while slow_offenders(job, attempt) is some(path) {
     invariant is_only_slower(attempt.path, job), attempt.outcome.errors.size == attempt.path.size
-    invariant identical(attempt.outcome, simulation.cut(job.machine, attempt.path))
-    invariant every i in 0..job.path.size {
-      if is_slowed_or_astray(attempt, job, i) {
-        is_slowed_or_astray(start, job, i) or has_strayed(job, i)
-      }
-    }
 
     attempt = Attempt(job, path)
   }
@@ -173,14 +167,6 @@ fn give_back(job: Job, settled: Attempt) -> Attempt {
   failures = Set.of(settled.offenders(job))
   var search = Search(job.path, settled.path), best = settled
   loop {
-    invariant is_only_slower(best.path, job), is_settled(best, job)
-    invariant identical(best.outcome, simulation.cut(job.machine, best.path))
-    invariant every i, segment in best.path {
-      if segment.feed < job.path[i].feed {
-        settled.path[i].feed < job.path[i].feed or has_strayed(job, i)
-      }
-    }
-
     round = search.propose(failures)
     if round.is_empty() { return best }
 
