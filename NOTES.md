@@ -8,6 +8,9 @@
 - **What if a programmed feed is already below the minimum?** "No feed is raised" wins. The feed
   stays, and the segment is a failure if it's out of tolerance.
 - **Which feed does a failure get?** The minimum, even if slowing didn't help, as with backlash.
+- **What if slowing makes things worse?** It can, as when an axis with much friction sticks at a low
+  feed. The feeds still only go down, so a failure's new error may be larger than its old one, and a
+  neighbor that was within tolerance may become a failure too. The table shows both errors.
 - **May a segment that's within tolerance be slowed to save the next one?** Taken as no, since feeds
   are lowered "only where the tool strays too far". So when hard braking rings on well past a joint,
   the next segment can fail although a slower approach, or less acceleration, would cure it.
@@ -34,6 +37,8 @@
   slower axis.
 - A segment has one feed from end to end. Where slowing either side would mend a corner, the side with
   more time to gain gets its feed back first.
+- Feed is given back only if that saves time, and puts no segment out of tolerance that was within it
+  just before. The error of a segment that fails anyway may grow.
 - The cycle time is the planned time. The tool gets 20 response times more to reach the end, which are
   measured but not counted.
 - The tool starts in the middle of each axis's slack. A stop at a corner doesn't wait for it to arrive.

@@ -69,22 +69,47 @@ Then feed is given back wherever that does no harm. The feeds are good, but may 
 
 ## What's proved
 
-- The revised path has the same segments, in the same order and shape. No feed is raised, or lowered
-  past the minimum.
-- Every segment's simulated error ends up within tolerance, or its feed is at or below the minimum.
-  The list of failures has exactly the segments that are out of tolerance.
-- The new errors and cycle time come from simulating exactly the new feeds.
-- A round of slowing leaves alone each segment that's within tolerance, and giving feed back lowers
-  none by itself. A job that's all within tolerance is unchanged.
-- The planned entry, peak and exit speeds are within each segment's feed. They start and end at rest,
-  agree at each joint, respect the corner and arc limits, and leave room to brake for any later limit.
-  Working out those limits and that room from the geometry is only tested.
+These hold for every job on which the command finishes. "Error" means the error that the simulation
+reports, and that this is the right number is only tested.
+
+- **The path.** The revised path has the same segments as the job that was read, in the same order and
+  shape. No feed is raised, or lowered past the minimum.
+- **Slowing.** A segment only ends up slower if, in one of the simulations that were run, it was out of
+  tolerance at its programmed feed. Its neighbors may have had lower feeds in that one. A job that's
+  all within tolerance is unchanged.
+- **Giving feed back** puts no segment out of tolerance that was within it, and never lengthens the
+  cycle time. That it wins anything is only tested.
+- **Failures.** Every segment ends up within tolerance, or at or below the minimum feed. Unless the
+  output is lost, it ends with a line for each segment that's out of tolerance, and the exit code is 1
+  if there is one and 0 if not. The wording of those lines, and the table above them, are only tested.
+- **The new errors and cycle time** come from simulating exactly the new feeds, and that time is when
+  their plan ends.
+- **Room to brake.** The planned entry, peak and exit speeds are within each segment's feed. They start
+  and end at rest, and agree at each joint. Each segment is long enough to climb and then to brake at
+  the planner's acceleration, no arc is too tight for its speed, and the velocity jumps by no more than
+  `corner_jump` at any joint that turns by over 0.001 radians.
+  [src/physics.stet](src/physics.stet) states those three limits apart from the planner, and allows a
+  part in a million for rounding. The proof takes a shape's length and directions as given, and stops
+  at these speeds. Turning them into positions is only tested.
 
 ## What's only tested
 
-- Reading the job, printing the results and the exit codes.
-- That the commanded positions keep to the feed and the acceleration, and that look-ahead brakes no
-  more than it has to. Both are tried on generated paths.
-- The axes, their stability test and the error measurement. They're compared with control theory, as
-  for lag, a shrinking circle and mismatched gains, and with made-up tracks whose errors are known.
-- That the search ends, and that it gives back feed that it took needlessly.
+- Reading the job and printing the table. On generated jobs, every cell is compared with the text that
+  was entered and with a new simulation of the printed feeds. Exit codes 2 and 3 have examples.
+- Lengths, directions and distances of lines and arcs.
+- That the commanded positions keep to the feed, the acceleration and the corner jump, and that
+  look-ahead brakes no more than it has to. Both are tried on generated paths, and corners on a range
+  of angles from a slight kink to a reversal.
+- The axes and their stability test. They're compared with control theory, as for lag, a shrinking
+  circle and mismatched gains, and friction with the same motion in much smaller steps.
+- The error measurement. It's tried on made-up tracks whose errors are known, and compared with a plain
+  model on generated paths and machines. On those, the tool is also never further off than the errors
+  say.
+- That the command finishes. Each round of slowing is proved to lower the sum of the feeds, but the end
+  of the search for feed to give back is only tested.
+
+## What's checked as it runs
+
+Indexes, whole-number arithmetic and the range of each feed are checked wherever the compiler can't
+prove them, and so is that each error is a finite number. If one of those checks fails, the command
+stops with exit code 101 and prints no feeds.
