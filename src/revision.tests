@@ -37,6 +37,13 @@ test "a long line that only strayed because of a fillet keeps its feed" {
   expect after.feeds().map(feed => feed < 3000) == [false, true, false]
 }
 
+test "a circle that the tool leaves before it's closed is slowed, and nothing fails" {
+  job = job_of(["arc center_x=0 center_y=50 degrees=360 feed=6000", "line x=-5 y=0 feed=6000"])
+  Revision { before, after } = revise(Job { ..job, tolerance: 0.07 })
+  expect before.outcome.errors[0] == before.outcome.errors[1] > 0.07
+  expect after.feeds()[0] < 6000 and after.outcome.errors.all(error => error <= 0.07)
+}
+
 test "a failure doesn't slow the segments that cut well" {
   job = job_of(
     ["line x=0 y=20 feed=3000", "line x=0 y=30 feed=3000", "line x=5 y=30 feed=3000"],
