@@ -161,6 +161,17 @@ test "the errors are those of a plain model" (strokes: Strokes, x: Drive, y: Dri
   }
 }
 
+// Whether the track comes within `reach` of each point, one after another.
+fn passes_in_order(track: [Sample], points: [Point], reach: F64) -> Bool {
+  var passed = 0
+  for sample in track {
+    step = Line { from: sample.from, to: sample.tool }
+    while points.get(passed) is some(point) and step.distance_to(point) <= reach { passed += 1 }
+  }
+
+  passed == points.size
+}
+
 // This is the harm, whichever segments the tool is compared with and whichever gets the blame.
 test "the tool is never further off than the errors say" (strokes: Strokes, x: Drive, y: Drive) {
   set_time_limit(120s)
@@ -178,6 +189,6 @@ test "the tool is never further off than the errors say" (strokes: Strokes, x: D
   }
 
   for i, segment in path {
-    for landmark in model_landmarks(segment.shape) { expect miss(track, landmark) <= allowed[i] }
+    expect passes_in_order(track, model_landmarks(segment.shape), allowed[i])
   }
 }
