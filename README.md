@@ -62,7 +62,7 @@ mass against friction, and that drags the tool through the slack. There's no for
 limit, and the tool doesn't coast across the slack. The model hasn't been compared with a real table.
 
 A segment's error is the larger of how far the tool strays from it, and how far the tool stays from its
-ends and from points at most 45° apart on an arc. Lag along the path isn't an error.
+ends and from points at most 45° apart on an arc, taken in order. Lag along the path isn't an error.
 
 Segments that are out of tolerance are slowed in steps, and the whole path is simulated after each.
 Then feed is given back wherever that does no harm. The feeds are good, but may not be the fastest.

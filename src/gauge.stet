@@ -13,6 +13,8 @@ const shared_reach = 2.0
 
 const degrees_between_landmarks = 45.0
 
+// `miss` is how closely the tool has passed the segment's landmarks up to this one, in order. So a
+// circle's start doesn't count as its end.
 data Landmark { point: Point, miss: F64 = F64.infinity() }
 
 // What's been seen of one segment. `distance` is from where the tool is now.
@@ -64,10 +66,13 @@ pub fn Gauge.record(edit self, time: F64, tool: Point) {
   step_length = (tool - @tool).length()
   for edit reading in @readings[@watched_from..@watched_until] {
     if reading.distance <= shared_reach * stray { reading.stray = max(reading.stray, stray) }
+    var earlier_miss = 0.0
     for edit landmark in reading.landmarks {
       if reading.distance - step_length < landmark.miss {
-        landmark.miss = min(landmark.miss, step.distance_to(landmark.point))
+        landmark.miss = min(landmark.miss, max(earlier_miss, step.distance_to(landmark.point)))
       }
+
+      earlier_miss = landmark.miss
     }
   }
 

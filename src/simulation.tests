@@ -109,8 +109,8 @@ fn model_landmarks(shape: Shape) -> List<Point> {
   List.filled_by(steps + 1, i => shape.point_at(F64(i) / F64(steps)))
 }
 
-fn model_errors(moves: [motion.Move], track: [Sample], margin: F64) -> List<F64> {
-  var seen = moves.map(_ => List<Sample>()), errors = moves.map(_ => 0.0)
+fn model_errors(moves: [motion.Move], track: [Sample], margin: F64) -> List<Int> {
+  var seen = moves.map(_ => List<Sample>()), strays = moves.map(_ => 0.0)
   var is_left = moves.map(_ => false)
   for sample in track {
     var watched = List<(Int, F64)>()
@@ -125,28 +125,26 @@ fn model_errors(moves: [motion.Move], track: [Sample], margin: F64) -> List<F64>
       watched.reversed().min_by(entry => entry.1) else panic("one is always watched")
     for (i, distance) in watched {
       seen[i].push(sample)
-      if distance <= 2.0 * stray { errors[i] = max(errors[i], stray) }
+      if distance <= 2.0 * stray { strays[i] = max(strays[i], stray) }
       if i < nearest and moves[i].ends_at + margin < sample.time { is_left[i] = true }
     }
   }
 
-  for i, move in moves {
-    for landmark in model_landmarks(move.shape) {
-      errors[i] = max(errors[i], miss(seen[i], landmark))
-    }
-  }
-
-  errors
+  List.filled_by(moves.size, i => {
+    landmarks = model_landmarks(moves[i].shape)
+    least_error(reach => strays[i] <= reach and passes_in_order(seen[i], landmarks, reach))
+  })
 }
 
-// Returns how close the track comes to a point.
-fn miss(track: [Sample], point: Point) -> F64 {
-  var nearest = F64.infinity()
-  for sample in track {
-    nearest = min(nearest, Line { from: sample.from, to: sample.tool }.distance_to(point))
+// Returns the least reach that's enough, rounded to a whole number of 0.0001 mm.
+fn least_error(is_enough: fn(F64) -> Bool) -> Int {
+  var low = 0, high = 1_000_000
+  while low < high {
+    middle = (low + high) / 2
+    if is_enough((F64(middle) + 0.5) / 10_000.0) { high = middle } else { low = middle + 1 }
   }
 
-  nearest
+  low
 }
 
 test "the errors are those of a plain model" (strokes: Strokes, x: Drive, y: Drive, stops: Bool) {
@@ -156,9 +154,7 @@ test "the errors are those of a plain model" (strokes: Strokes, x: Drive, y: Dri
   path = drawn_path(strokes)
   moves = motion.plan(machine, path)
   expected = model_errors(moves, model_track(machine, moves), 5.0 * model_response(machine))
-  for i, error in cut(machine, path).errors {
-    expect F64(error.units) == (expected[i] * 10_000.0).round()
-  }
+  expect cut(machine, path).errors.map(error => error.units) == expected
 }
 
 // Whether the track comes within `reach` of each point, one after another.
