@@ -44,6 +44,21 @@ test "a circle that the tool leaves before it's closed is slowed, and nothing fa
   expect after.feeds()[0] < 6000 and after.outcome.errors.all(error => error <= 0.07)
 }
 
+test "a cut that strays onto the one beside it is slowed, and that one isn't" {
+  // The mismatched gains put the tool beside a diagonal by feed / 24,000. The slit is 0.085 mm
+  // wide.
+  feed = each(2100, 3900)
+  job = job_of(
+    ["line x=50 y=50 feed=120", "line x=50.06 y=49.94 feed=120", "line x=0.06 y=-0.06 feed={feed}"],
+    Machine { ..ideal_machine, y: Axis { ..ideal_axis, position_gain: 40.0 } },
+  )
+
+  Revision { before, after } = revise(job)
+  expect before.outcome.errors[2].units == feed * 10_000 / 24_000
+  expect after.feeds()[..2] == [120, 120] and after.feeds()[2] <= 1200
+  expect after.offenders(job).is_empty()
+}
+
 test "a failure doesn't slow the segments that cut well" {
   job = job_of(
     ["line x=0 y=20 feed=3000", "line x=0 y=30 feed=3000", "line x=5 y=30 feed=3000"],
