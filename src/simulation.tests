@@ -169,10 +169,8 @@ fn passes_in_order(track: [Sample], points: [Point], reach: F64) -> Bool {
 }
 
 // This is the harm, whichever segments the tool is compared with and whichever gets the blame.
-test "the tool is never further off than the errors say" (strokes: Strokes, x: Drive, y: Drive) {
-  set_time_limit(120s)
+fn expect_no_hidden_error(path: [Segment], x: Drive, y: Drive) {
   machine = Machine { ..ideal_machine, x: x.axis, y: y.axis }
-  path = drawn_path(strokes)
   track = model_track(machine, motion.plan(machine, path))
   allowed = cut(machine, path).errors.map(error => (F64(error.units) + 0.501) / 10_000.0)
   for sample in track {
@@ -186,5 +184,33 @@ test "the tool is never further off than the errors say" (strokes: Strokes, x: D
 
   for i, segment in path {
     expect passes_in_order(track, model_landmarks(segment.shape), allowed[i])
+
+    // Between two landmarks, an arc may bulge out of reach by a factor of 1 / cos 22.5°.
+    bulge = if segment.shape is :arc(_) { 1.083 } else { 1.0 }
+    all_along = List.filled_by(101, percent => segment.shape.point_at(F64(percent) / 100.0))
+    expect passes_in_order(track, all_along, allowed[i] * bulge)
   }
+}
+
+test "the tool is never further off than the errors say" (strokes: Strokes, x: Drive, y: Drive) {
+  set_time_limit(120s)
+  expect_no_hidden_error(drawn_path(strokes), x, y)
+}
+
+test "no error hides behind a cut that runs alongside" {
+  set_time_limit(120s)
+  gap = each(-0.2, -0.05, 0.05, 0.2)
+  size = each(2.0, 20.0)
+  (out, back) = each(
+    ("line x={size} y={size}", "line x={gap} y=0"),
+    ("arc center_x=0 center_y={size} degrees=90", "arc center_x=0 center_y={size} degrees=-40"),
+  )
+
+  path = path_of([
+    "{out} feed=500",
+    "line x={size + gap} y={size} feed=30",
+    "{back} feed={each(300, 3000)}",
+  ])
+
+  expect_no_hidden_error(path, :ideal, each(Drive.all))
 }
