@@ -61,8 +61,9 @@ Each axis is a P position loop around a PI velocity loop, sampled every 0.25 ms.
 mass against friction, and that drags the tool through the slack. There's no force limit, flex or jerk
 limit, and the tool doesn't coast across the slack. The model hasn't been compared with a real table.
 
-A segment's error is the larger of how far the tool strays from it, and how far the tool stays from its
-ends and from points at most 45° apart on an arc, taken in order. Lag along the path isn't an error.
+A segment's error is the larger of how far the tool strays from the path there, and how closely the
+tool runs along the whole segment. That run has to pass its start, points at most 45° apart on an arc,
+and its end, in order. Lag along the path isn't an error.
 
 Segments that are out of tolerance are slowed in steps, and the whole path is simulated after each.
 Then feed is given back wherever that does no harm. The feeds are good, but may not be the fastest.

@@ -1,6 +1,7 @@
 // Measures each segment's contour error from the tool's track, in two directions:
 // - how far the tool strays from the path, and
-// - by how much it misses the segment's landmarks, which shows a spike or a loop that's cut short.
+// - how closely it runs along the segment from start to end. That shows a spike or a loop that's
+//   cut short, and a stray onto the cut beside it.
 //
 // Lag along the path isn't an error. But the tool is only compared with the segments that are being
 // cut at about that time, so that a cut elsewhere in the job can't hide an error by lying close by.
@@ -13,12 +14,18 @@ const shared_reach = 2.0
 
 const degrees_between_landmarks = 45.0
 
-// `miss` is how closely the tool has passed the segment's landmarks up to this one, in order. So a
-// circle's start doesn't count as its end.
+// A run passes a segment's landmarks in order, so a circle's start doesn't count as its end. Its
+// miss is the most that it's off by, at a landmark or on the way. Here `miss` is the least of any
+// run that has passed this landmark and goes on until now.
 data Landmark { point: Point, miss: F64 = F64.infinity() }
 
-// What's been seen of one segment. `distance` is from where the tool is now.
-data Reading { landmarks: List<Landmark>, stray: F64 = 0.0, distance: F64 = 0.0 }
+// What's been seen of one segment.
+data Reading {
+  landmarks: List<Landmark>,
+  distance: F64 = 0.0,  // from where the tool is now
+  stray: F64 = 0.0,
+  miss: F64 = F64.infinity(),  // of the best run that got to the end
+}
 
 pub type Gauge {
   moves: [Move],
@@ -66,14 +73,7 @@ pub fn Gauge.record(edit self, time: F64, tool: Point) {
   step_length = (tool - @tool).length()
   for edit reading in @readings[@watched_from..@watched_until] {
     if reading.distance <= shared_reach * stray { reading.stray = max(reading.stray, stray) }
-    var earlier_miss = 0.0
-    for edit landmark in reading.landmarks {
-      if reading.distance - step_length < landmark.miss {
-        landmark.miss = min(landmark.miss, max(earlier_miss, step.distance_to(landmark.point)))
-      }
-
-      earlier_miss = landmark.miss
-    }
+    reading.extend_runs(step, step_length)
   }
 
   @tool = tool
@@ -82,11 +82,22 @@ pub fn Gauge.record(edit self, time: F64, tool: Point) {
   }
 }
 
+fn Reading.extend_runs(edit self, step: Line, step_length: F64) {
+  var miss_so_far = 0.0
+  for edit landmark in @landmarks {
+    // Most steps are too far away to improve on anything.
+    if @distance - step_length < min(landmark.miss, @miss) {
+      landmark.miss = min(landmark.miss, max(miss_so_far, step.distance_to(landmark.point)))
+    }
+
+    miss_so_far = landmark.miss
+    landmark.miss = max(landmark.miss, @distance)
+  }
+
+  @miss = min(@miss, miss_so_far)
+}
+
 // Returns each segment's largest error so far, in mm.
 pub fn Gauge.errors(self) -> List<F64> {
-  @readings.map(reading => {
-    var worst = reading.stray
-    for landmark in reading.landmarks { worst = max(worst, landmark.miss) }
-    worst
-  })
+  @readings.map(reading => max(reading.stray, reading.miss))
 }

@@ -131,9 +131,25 @@ fn model_errors(moves: [motion.Move], track: [Sample], margin: F64) -> List<Int>
   }
 
   List.filled_by(moves.size, i => {
-    landmarks = model_landmarks(moves[i].shape)
-    least_error(reach => strays[i] <= reach and passes_in_order(seen[i], landmarks, reach))
+    least_error(reach => strays[i] <= reach and runs_along(seen[i], moves[i].shape, reach))
   })
+}
+
+// Whether some part of the track passes all of a shape's landmarks without leaving its reach.
+fn runs_along(track: [Sample], shape: Shape, reach: F64) -> Bool {
+  landmarks = model_landmarks(shape)
+  var passed = 0
+  for sample in track {
+    step = Line { from: sample.from, to: sample.tool }
+    while step.distance_to(landmarks[passed]) <= reach {
+      passed += 1
+      if passed == landmarks.size { return true }
+    }
+
+    if shape.distance_to(sample.tool) > reach { passed = 0 }
+  }
+
+  false
 }
 
 // Returns the least reach that's enough, rounded to a whole number of 0.0001 mm.
