@@ -1,5 +1,5 @@
 #!/bin/sh
-# Runs two large jobs through the built program, $PROGRAM, and checks every row that it prints.
+# Runs large jobs through the built program, $PROGRAM, and checks every row that it prints.
 set -eu
 
 cat > head.job <<END
@@ -10,9 +10,9 @@ y_axis mass=25 position_gain=70 velocity_gain=10000 integral_gain=8e5 feedforwar
 start x=0 y=0
 END
 
-# Takes a file of segments, all of which can be brought within tolerance.
+# Takes a file of segments, all of which can be brought within tolerance in a few seconds.
 check() {
-  cat head.job "$1" | "$PROGRAM" > out
+  cat head.job "$1" | timeout 60 "$PROGRAM" > out
   awk -v expected="$(wc -l < "$1")" '
     $1 ~ /^[0-9]+$/ {
       rows++
@@ -41,3 +41,10 @@ LC_ALL=C awk 'BEGIN {
   for (i = 1; i <= 20000; i++) printf "line x=%.3f y=%.3f feed=6000\n", i * 0.2, 10 * sin(i * 0.04)
 }' > wave
 check wave
+
+# One long line, and then 20,000 short ones that come back almost on top of it.
+LC_ALL=C awk 'BEGIN {
+  print "line x=3000 y=0 feed=3000"
+  for (i = 1; i <= 20000; i++) printf "line x=%.3f y=0.004 feed=3000\n", 3000 - i * 0.15
+}' > way_back
+check way_back
