@@ -1,6 +1,12 @@
 import math { pi, tau }
 import vectors { vec2 }
+import ./job { Machine }
 import ./samples { ideal_machine, path_of }
+
+fn commanded_at(moves: [Move], time: F64) -> Point {
+  move = moves.last_where(move => move.starts_at <= time) else panic("the first starts at 0")
+  move.position_at(time)
+}
 
 // Measures a made-up tool, which is wherever `distort` puts the command of `delay` seconds ago.
 fn errors_of(lines: [Str], delay: F64, distort: fn(Point) -> Point) -> List<F64> {
@@ -8,9 +14,7 @@ fn errors_of(lines: [Str], delay: F64, distort: fn(Point) -> Point) -> List<F64>
   var gauge = Gauge(moves, 0.1, distort(vec2(0.0, 0.0)))
   var time = 0.0
   while time < moves[moves.size - 1].ends_at + delay + 0.01 {
-    then = max(time - delay, 0.0)
-    move = moves.last_where(move => move.starts_at <= then) else panic("the first starts at 0")
-    gauge.record(time, distort(move.position_at(then)))
+    gauge.record(time, distort(commanded_at(moves, max(time - delay, 0.0))))
     time += 0.000_25
   }
 
@@ -82,4 +86,38 @@ test "straying onto another cut doesn't hide the error" {
   expect errors_of(slot, 0.0, point => {
     if 5.0 < point.x < 6.0 { vec2(point.x, 1.0 - point.y) } else { point }
   }) == [1.0, 0.0, 1.0]
+}
+
+// Plans a cut, and a second pass over it in short lines that are `gap` higher up.
+fn two_passes(cut: Str, is_backward: Bool, gap: F64) -> List<Move> {
+  var lines: List<Text> = ["{cut} feed=600"]
+  shape = path_of([lines[0]])[0].shape
+  for step in 1..=100 {
+    point = shape.point_at(F64(if is_backward { 100 - step } else { step }) / 100.0)
+    lines.push("line x={point.x} y={point.y + gap} feed=600")
+  }
+
+  motion.plan(Machine { ..ideal_machine, corner_jump: 600.0 }, path_of([lines.join("\n")]))
+}
+
+test "a cycle's work doesn't grow while the tool runs along an earlier cut" {
+  (cut, is_backward) = each(
+    ("line x=20 y=0", true),
+    ("line x=15 y=-10", true),
+    ("arc center_x=0 center_y=10 degrees=120", true),
+    ("arc center_x=3 center_y=0 degrees=360", true),
+    ("arc center_x=3 center_y=0 degrees=-360", false),
+  )
+
+  gap = each(0.0, 0.004, -0.05)
+  moves = two_passes(cut, is_backward, gap)
+  track = two_passes(cut, is_backward, each(gap, 0.0, -gap))
+  var gauge = Gauge(moves, 0.1, vec2(0.0, 0.0))
+  for cycle in 0..5000 {
+    time = F64(cycle) * 0.001
+    gauge.record(time, commanded_at(track, time))
+
+    // Each margin holds five or six of the short lines.
+    expect gauge.watched_until - gauge.watched_from <= 14
+  }
 }
