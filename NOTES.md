@@ -33,8 +33,9 @@
 - A stray counts against the nearest segment, and against any other that's at most twice as far from
   the tool. So both sides of a corner share its error.
 - The tool is only compared with segments that are planned within five response times of that instant,
-  or that it hasn't left yet. The response time is 1 / position_gain + mass / velocity_gain, for the
-  slower axis.
+  or that it hasn't left yet. It has left one when it's as near to a later one, or twice as far from its
+  end as it got on its run along it. The response time is 1 / position_gain + mass / velocity_gain, for
+  the slower axis.
 - A segment has one feed from end to end. Where slowing either side would mend a corner, the side with
   more time to gain gets its feed back first.
 - Feed is given back only if that saves time, and puts no segment out of tolerance that was within it

@@ -37,7 +37,7 @@ pub type Gauge {
 }
 
 // Each segment is watched for `margin_seconds` before and after its move, and from then on for as
-// long as the tool is still nearest to it.
+// long as the tool is still nearest to it and on the way to its end.
 pub fn Gauge.new(moves: [Move], margin_seconds: F64, tool: Point) -> Gauge {
   readings = moves.map(move => Reading { landmarks: landmarks_of(move.shape) })
   Gauge { moves, margin_seconds, readings, tool }
@@ -77,9 +77,18 @@ pub fn Gauge.record(edit self, time: F64, tool: Point) {
   }
 
   @tool = tool
-  while @watched_from < nearest and @moves[@watched_from].ends_at + @margin_seconds < time {
+  while @watched_from + 1 < @watched_until
+      and @moves[@watched_from].ends_at + @margin_seconds < time
+      and (@watched_from < nearest or @readings[@watched_from].is_left_behind(tool)) {
     @watched_from += 1
   }
+}
+
+// A tool that lags is still closing in on the segment's end. One that's much further off than it
+// has been is on a later cut, even if that runs right along this one.
+fn Reading.is_left_behind(self, tool: Point) -> Bool {
+  end = @landmarks[@landmarks.size - 1].point
+  (tool - end).length() > 2.0 * @miss
 }
 
 fn Reading.extend_runs(edit self, step: Line, step_length: F64) {

@@ -28,6 +28,15 @@ test "lag along the path is no error, even when it's longer than the margin" {
   expect errors_of(path, each(0.0, 0.05, 0.5), point => point) == [0.0, 0.0, 0.0]
 }
 
+test "a tool that lags isn't taken to have left an arc that first leads away from its end" {
+  path: [Str] = [
+    "arc center_x=0 center_y=0.5 degrees={each(300, 350, 360)} feed=600",
+    "line x=-5 y=-5 feed=600",
+  ]
+
+  expect errors_of(path, 0.35, point => point) == [0.0, 0.0]
+}
+
 test "a bump counts against only the segment that it's on" {
   expect errors_of(corner, 0.0, point => {
     if 5.0 < point.y < 6.0 { point + vec2(0.2, 0.0) } else { point }

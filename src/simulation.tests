@@ -126,13 +126,25 @@ fn model_errors(moves: [motion.Move], track: [Sample], margin: F64) -> List<Int>
     for (i, distance) in watched {
       seen[i].push(sample)
       if distance <= 2.0 * stray { strays[i] = max(strays[i], stray) }
-      if i < nearest and moves[i].ends_at + margin < sample.time { is_left[i] = true }
+      is_next_to_leave = (i == 0 or is_left[i - 1]) and i + 1 < moves.size
+      if is_next_to_leave and moves[i].ends_at + margin < sample.time {
+        is_left[i] = i < nearest or has_turned_away(seen[i], moves[i].shape)
+      }
     }
   }
 
   List.filled_by(moves.size, i => {
     least_error(reach => strays[i] <= reach and runs_along(seen[i], moves[i].shape, reach))
   })
+}
+
+// Whether the tool has run along a shape, and is now twice as far from its end as that run was off.
+fn has_turned_away(track: [Sample], shape: Shape) -> Bool {
+  end = shape.point_at(1.0)
+  reach = (track[track.size - 1].tool - end).length() / 2.0
+
+  // The first test only saves time.
+  passes_in_order(track, model_landmarks(shape), reach) and runs_along(track, shape, reach)
 }
 
 // Whether some part of the track passes all of a shape's landmarks without leaving its reach.
