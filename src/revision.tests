@@ -153,3 +153,41 @@ test "a failure that giving back has cured isn't brought back by a later round" 
   expect settle(job, Attempt(job, job.path)).offenders(job) == [0, 1, 4, 5, 7, 9, 10]
   expect revise(job).after.offenders(job) == [0, 1, 4, 7, 9, 10]
 }
+
+const plain_table = """
+  goal tolerance=0.05 min_feed=200
+  planner acceleration=1000
+  x_axis mass=20 position_gain=30 velocity_gain=8000 integral_gain=640000 feedforward=0.5 friction=25 backlash=0.01
+  y_axis mass=40 position_gain=30 velocity_gain=16000 integral_gain=1280000 feedforward=0.5 friction=5 backlash=0.04
+  start x=0 y=0
+
+  """
+
+test "a long line isn't held back by a small arc three segments before it" {
+  path = """
+    arc center_x=0 center_y=-5 degrees=90 feed=6000
+    arc center_x=-4 center_y=-5 degrees=90 feed=6000
+    arc center_x=-4 center_y=-5 degrees=360 feed=6000
+    line x=96 y=-6 feed=6000
+    """
+  job = job_file.parse(plain_table + path)
+  after = revise(job).after
+  expect after.feeds()[3] == 6000 and after.offenders(job).is_empty()
+}
+
+// Friction makes some corners worse at a low feed.
+const sticky_table = """
+  goal tolerance=0.1 min_feed=200
+  planner acceleration=500
+  x_axis mass=40 position_gain=30 velocity_gain=8000 integral_gain=320000 feedforward=0.7 friction=25 backlash=0.02 feedback=scale
+  y_axis mass=20 position_gain=30 velocity_gain=4000 integral_gain=160000 feedforward=0.7 friction=60 backlash=0
+  start x=0 y=0
+
+  """
+
+test "a segment that cuts well at its programmed feed isn't left to fail at the minimum" {
+  path = "arc center_x=20 center_y=0 degrees=-90 feed=6000\nline x=8 y=4 feed=6000"
+  job = job_file.parse(sticky_table + path)
+  after = revise(job).after
+  expect after.feeds()[0] == 6000 and after.offenders(job).is_empty()
+}
