@@ -191,3 +191,35 @@ test "a segment that cuts well at its programmed feed isn't left to fail at the 
   after = revise(job).after
   expect after.feeds()[0] == 6000 and after.offenders(job).is_empty()
 }
+
+// Tries each slowed segment at its programmed feed, with the others as they were revised. That has
+// to leave it out of tolerance, put another one out, or save next to no time.
+fn expect_no_needless_slowing(job: Job) {
+  after = revise(job).after
+  for i, programmed in job.path {
+    var path = copy after.path
+    path[i].feed = programmed.feed
+    restored = simulation.cut(job.machine, path)
+    var does_harm = restored.errors[i] > job.tolerance
+    for other, error in restored.errors {
+      if after.outcome.errors[other] <= job.tolerance < error { does_harm = true }
+    }
+
+    expect does_harm or after.outcome.seconds - restored.seconds < 0.05
+  }
+}
+
+test "no segment is slower than programmed for nothing" {
+  set_time_limit(120s)
+  lead_in = each(
+    "line x=-4 y=-6",
+    "arc center_x=0 center_y=-5 degrees=90 feed=6000\narc center_x=-4 center_y=-5 degrees=90",
+  )
+
+  path = """
+    {lead_in} feed=6000
+    arc center_x=-4 center_y=-5 degrees={each(-180, 90, 360)} feed=6000
+    line {each("x=6 y=-6", "x=-4 y=-5", "x=-10 y=-12")} feed=6000
+    """
+  expect_no_needless_slowing(job_file.parse(each(plain_table, sticky_table) + path))
+}
