@@ -9,8 +9,9 @@
   stays, and the segment is a failure if it's out of tolerance.
 - **Which feed does a failure get?** The minimum, even if slowing didn't help, as with backlash.
 - **What if slowing makes things worse?** It can, as when an axis with much friction sticks at a low
-  feed. The feeds still only go down, so a failure's new error may be larger than its old one, and a
-  neighbor that was within tolerance may become a failure too. The table shows both errors.
+  feed. A failure gets its programmed feed back if that cures it. If not, its new error may be larger
+  than its old one, and a neighbor that was within tolerance may become a failure too. The table shows
+  both errors. The alternative is to give a failure the feed with the least error, and not the minimum.
 - **May a segment that's within tolerance be slowed to save the next one?** Taken as no, since feeds
   are lowered "only where the tool strays too far". So when hard braking rings on well past a joint,
   the next segment can fail although a slower approach, or less acceleration, would cure it.

@@ -66,7 +66,9 @@ tool runs along the whole segment. That run has to pass its start, points at mos
 and its end, in order. Lag along the path isn't an error.
 
 Segments that are out of tolerance are slowed in steps, and the whole path is simulated after each.
-Then feed is given back wherever that does no harm. The feeds are good, but may not be the fastest.
+Then a search gives feed back where it finds that this does no harm. Last, each segment that would
+gain from it, and each failure, is tried once more at its programmed feed. The feeds are good, but may
+not be the fastest, and a failure might pass at feeds that weren't tried.
 
 ## What's proved
 

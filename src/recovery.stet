@@ -1,6 +1,6 @@
 // Slowing goes too far when a segment only strayed because of its neighbor, as a long line does
-// after a tight fillet. This proposes feeds to give back: first the programmed feed, and then by
-// bisection. It decides nothing, since the revision module tries each proposal.
+// after a tight fillet. This proposes feeds to give back. It decides nothing, since the revision
+// module tries each proposal.
 import ./job { Segment }
 
 // A proposal has to be worth a round. The second limit also keeps a run of tiny segments, which are
@@ -8,23 +8,28 @@ import ./job { Segment }
 const min_speedup = 1.02
 const min_seconds_saved = 0.02
 
-// A round's proposals are this far apart, so that no two share a neighbor.
-const spacing = 3
+// Bisecting starts at the programmed feed, with proposals just far enough apart that no two share a
+// neighbor. One may still get another's blame. So restoring then offers each programmed feed once
+// more, further apart, and to failures too, since friction can make a low feed the worse one.
+pub table Stage | spacing: Int {
+  bisecting     | 3
+  restoring     | 8
+}
 
 pub data Proposal { index: Int, feed: Int, seconds_saved: F64 }
 
 // One segment's search. `next` is the feed to try, which is above `works` and at most `ceiling`.
 data Bracket { length: F64, works: Int, next: Int, ceiling: Int }
 
-pub type Search { brackets: List<Bracket> }
+pub type Search { stage: Stage, brackets: List<Bracket> }
 
-pub fn Search.new(programmed: [Segment], slowed: [Segment]) -> Search {
+pub fn Search.new(stage: Stage, programmed: [Segment], slowed: [Segment]) -> Search {
   brackets = List.filled_by(programmed.size, i => {
     Segment { shape, feed, .. } = programmed[i]
     Bracket { length: shape.length(), works: slowed[i].feed, next: feed, ceiling: feed }
   })
 
-  Search { brackets }
+  Search { stage, brackets }
 }
 
 // Returns the next round in path order, or nothing when the search is over. Of two neighbors, the
@@ -35,9 +40,13 @@ pub fn Search.propose(self, failures: Set<Int>) -> List<Proposal> {
     works = F64(bracket.works)
     next = F64(bracket.next)
     seconds_saved = 60.0 * (bracket.length / works - bracket.length / next)
-    if not failures.has(index)
-        and next >= works * min_speedup
-        and seconds_saved >= min_seconds_saved {
+    is_worthwhile = if failures.has(index) {
+      @stage == :restoring and next > works
+    } else {
+      next >= works * min_speedup and seconds_saved >= min_seconds_saved
+    }
+
+    if is_worthwhile {
       worthwhile.push(Proposal { index, feed: bracket.next, seconds_saved })
     }
   }
@@ -46,7 +55,7 @@ pub fn Search.propose(self, failures: Set<Int>) -> List<Proposal> {
   for proposal in worthwhile.sorted_by(proposal => -proposal.seconds_saved) {
     if too_close.has(proposal.index) { continue }
     round.push(proposal)
-    for offset in 1 - spacing..spacing { too_close.add(proposal.index + offset) }
+    for offset in 1 - @stage.spacing..@stage.spacing { too_close.add(proposal.index + offset) }
   }
 
   round.sorted_by(proposal => proposal.index)
@@ -67,7 +76,10 @@ pub fn Search.learn(edit self, round: [Proposal], harmed: [Int]) -> List<Proposa
       bracket.works = proposal.feed
     }
 
-    bracket.next = (bracket.works * bracket.ceiling).isqrt()
+    bracket.next = match @stage {
+      :bisecting => (bracket.works * bracket.ceiling).isqrt()
+      :restoring => bracket.works
+    }
   }
 
   round.filter(proposal => not blamed.has(proposal.index))

@@ -2,15 +2,27 @@ import ./job { Feed }
 import ./samples { path_of }
 
 // Makes a search over lines that end at these x, which were slowed from 6000 to 1000.
-fn search_over(ends: [F64]) -> Search {
+fn search_over(ends: [F64], stage: Stage = :bisecting) -> Search {
   programmed = path_of([ends.map(x => "line x={x} y=0 feed=6000").join("\n")])
-  Search(programmed, programmed.map(segment => Segment { ..segment, feed: 1000 }))
+  Search(stage, programmed, programmed.map(segment => Segment { ..segment, feed: 1000 }))
 }
 
 test "the longer of two neighbors goes first, and failures and specks are left out" {
   search = search_over([10.0, 110.0, 120.0, 130.0, 140.0, 140.1, 140.2, 140.3])
   expect search.propose(Set()).map(proposal => proposal.index) == [1, 4]
   expect search.propose(Set.of([1])).map(proposal => proposal.index) == [0, 3]
+}
+
+test "restoring offers each programmed feed once, far apart, and to a failure however short" {
+  var search = search_over([10.0, 20.0, 20.1, 20.2, 20.3, 20.4, 20.5, 20.6, 30.0], :restoring)
+  var rounds = List<List<(Int, Int)>>()
+  for _ in 0..4 {
+    round = search.propose(Set.of([4]))
+    rounds.push(round.map(proposal => (proposal.index, proposal.feed)))
+    _ = search.learn(round, [4])
+  }
+
+  expect rounds == [[(0, 6000), (8, 6000)], [(1, 6000)], [(4, 6000)], []]
 }
 
 test "the search ends within 5% of the highest feed that works" {
@@ -42,9 +54,9 @@ test "harm is blamed on the nearest proposal alone" {
 }
 
 // A real error can rise and fall with the feed, so these verdicts follow no pattern.
-test "the search ends whatever the trials say" (slowed: Feed, verdicts: [Bool; 11]) {
+test "the search ends whatever the trials say" (stage: Stage, slowed: Feed, verdicts: [Bool; 11]) {
   programmed = path_of(["line x=1e6 y=0 feed=1000000"])
-  var search = Search(programmed, [Segment { ..programmed[0], feed: slowed }])
+  var search = Search(stage, programmed, [Segment { ..programmed[0], feed: slowed }])
   for is_harmed in verdicts {
     round = search.propose(Set())
     _ = search.learn(round, round.filter(_ => is_harmed).map(proposal => proposal.index))

@@ -1,6 +1,6 @@
 // Finds the new feeds, by slowing the segments that are out of tolerance and cutting again.
 import ./job { Feed, Job, Millimeters, Segment }
-import ./recovery { Proposal, Search }
+import ./recovery { Proposal, Search, Stage }
 import ./simulation { Outcome }
 
 // A path with some choice of feeds, and how it cut.
@@ -63,7 +63,8 @@ pub fn revise(job: Job) -> Revision {
 
   before = Attempt(job, job.path)
   if before.offenders(job).is_empty() { return Revision { before, after: before } }
-  Revision { before, after: give_back(job, settle(job, before)) }
+  bisected = give_back(job, settle(job, before), :bisecting)
+  Revision { before, after: give_back(job, bisected, :restoring) }
 }
 
 fn Attempt.new(job: Job, take path: List<Segment>) -> Attempt {
@@ -151,7 +152,7 @@ fn lower_feed(job: Job, feed: Feed, error: Millimeters) -> Feed {
 
 // Wins back feed that settling took needlessly. A round is kept only if, once it's settled in turn,
 // it saves time and adds no failure.
-fn give_back(job: Job, settled: Attempt) -> Attempt {
+fn give_back(job: Job, settled: Attempt, stage: Stage) -> Attempt {
   proved require is_only_slower(settled.path, job), is_settled(settled, job)
   proved require identical(settled.outcome, simulation.cut(job.machine, settled.path))
   claim is_only_slower(result.path, job), is_settled(result, job)
@@ -164,20 +165,22 @@ fn give_back(job: Job, settled: Attempt) -> Attempt {
 
   claim is_no_worse(result.outcome, settled.outcome, job)
 
-  failures = Set.of(settled.offenders(job))
-  var search = Search(job.path, settled.path), best = settled
+  var search = Search(stage, job.path, settled.path), best = settled
   loop {
+    failures = Set.of(best.offenders(job))
     round = search.propose(failures)
     if round.is_empty() { return best }
 
+    // A failure may stay one, unless it's to get its feed back.
+    excused = failures.difference(Set.of(round.map(proposal => proposal.index)))
     trial = Attempt(job, with_proposals(job, best.path, round))
-    harmless = search.learn(round, trial.offenders(job).filter(i => not failures.has(i)))
+    harmless = search.learn(round, trial.offenders(job).filter(i => not excused.has(i)))
     if harmless.is_empty() { continue }
 
     next = settle(job, Attempt(job, with_proposals(job, best.path, harmless)))
     if next.outcome.seconds < best.outcome.seconds
         and next.offenders(job).all(i => best.outcome.errors[i] > job.tolerance) {
-      // An earlier round may have cured one of `failures`, and this one mustn't bring it back.
+      // An earlier round may have cured a failure, and this one mustn't bring it back.
       prove is_no_worse(next.outcome, best.outcome, job)
       best = next
     }

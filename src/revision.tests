@@ -186,10 +186,14 @@ const sticky_table = """
   """
 
 test "a segment that cuts well at its programmed feed isn't left to fail at the minimum" {
-  path = "arc center_x=20 center_y=0 degrees=-90 feed=6000\nline x=8 y=4 feed=6000"
-  job = job_file.parse(sticky_table + path)
-  after = revise(job).after
-  expect after.feeds()[0] == 6000 and after.offenders(job).is_empty()
+  (arc, line, does_line_fail) = each(
+    ("arc center_x=20 center_y=0 degrees=-90", "line x=8 y=4", true),
+    ("arc center_x=-0.6 center_y=-0.8 degrees=-180", "line x=-0.6 y=-0.8", false),
+  )
+
+  after = revise(job_file.parse("{sticky_table}{arc} feed=6000\n{line} feed=6000")).after
+  expect after.feeds()[0] == 6000
+  expect after.outcome.errors.map(error => error > 0.1) == [false, does_line_fail]
 }
 
 // Tries each slowed segment at its programmed feed, with the others as they were revised. That has
