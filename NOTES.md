@@ -15,6 +15,10 @@
 - **May a segment that's within tolerance be slowed to save the next one?** Taken as no, since feeds
   are lowered "only where the tool strays too far". So when hard braking rings on well past a joint,
   the next segment can fail although a slower approach, or less acceleration, would cure it.
+- **Should a curve of short lines keep to the acceleration?** It doesn't, since each joint only has to
+  meet `corner_jump`. With the example's planner, a circle of radius 2 mm takes 0.274 s as an arc but
+  0.176 s as 200 lines, which asks for 2.5 times the acceleration. The error that this causes is
+  measured, but the model has no force limit. The alternative is to treat such a run as an arc.
 - **Should the new feeds leave a safety margin?** They don't, and may use up the whole tolerance. For
   a margin, enter a tighter one.
 
@@ -42,7 +46,8 @@
 - Feed is given back only if that saves time, and puts no segment out of tolerance that was within it
   just before. The error of a segment that fails anyway may grow.
 - The cycle time is the planned time. The tool gets 20 response times more to reach the end, which are
-  measured but not counted.
+  measured but not counted. Any lag that's left then is an error, as when viscous friction is several
+  times the velocity gain.
 - The tool starts in the middle of each axis's slack. A stop at a corner doesn't wait for it to arrive.
 - On an arc, turning and changing speed each get 1/√2 of the acceleration.
 - A joint that turns by at most 0.001 radians isn't a corner.
@@ -50,3 +55,4 @@
 - A length or a radius under 0.001 mm is refused, as is a number far outside any real table's range.
   The message gives the range.
 - A number with a comma is refused, since 1,500 means different things in German and English.
+- A line ends at LF or CR LF. A CR alone doesn't end it, or its comment.

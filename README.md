@@ -23,10 +23,12 @@ Every segment is within 0.0500 mm.
 
 Lengths are in mm and feeds in mm/min. With no file, or `-`, it reads standard input. A segment that's
 still out of tolerance at the minimum feed is marked `FAILED` and named below the table, and the exit
-code is then 1. It's 2 for input that can't be used, and 3 if the output couldn't be written.
+code is then 1. It's 2 for input that can't be used, 3 if the output couldn't be written, and 141 if
+its reader went away.
 
 The run time grows with the cutting time. One part takes well under a second, and a sheet of 3,000
-segments that cuts for 50 minutes takes about half a minute.
+segments that cuts for 50 minutes takes about half a minute. What counts is the cutting time at the new
+feeds, so a sheet on which most segments fail can take minutes, and longer if `min_feed` is very low.
 
 ## The job file
 
@@ -93,7 +95,8 @@ reports, and that this is the right number is only tested.
   `corner_jump` at any joint that turns by over 0.001 radians.
   [src/physics.stet](src/physics.stet) states those three limits apart from the planner, and allows a
   part in a million for rounding. The proof takes a shape's length and directions as given, and stops
-  at these speeds. Turning them into positions is only tested.
+  at these speeds. Turning them into positions is only tested. Each joint is limited by itself, so a
+  curve that's entered as many short lines may be taken faster than the acceleration allows.
 
 ## What's only tested
 
@@ -107,7 +110,8 @@ reports, and that this is the right number is only tested.
   circle and mismatched gains, and friction with the same motion in much smaller steps.
 - The error measurement. It's tried on made-up tracks whose errors are known, and compared with a plain
   model on generated paths and machines. On those, the tool is also never further off than the errors
-  say.
+  say, and it passes all along each segment, in order, even beside another cut.
+- That no segment stays slow where its programmed feed would do no harm, on a family of small jobs.
 - That the command finishes. Each round of slowing is proved to lower the sum of the feeds, but the end
   of the search for feed to give back is only tested.
 
