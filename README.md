@@ -110,7 +110,8 @@ reports, and that this is the right number is only tested.
   circle and mismatched gains, and friction with the same motion in much smaller steps.
 - The error measurement. It's tried on made-up tracks whose errors are known, and compared with a plain
   model on generated paths and machines. On those, the tool is also never further off than the errors
-  say, and it passes all along each segment, in order, even beside another cut.
+  say, and it passes all along each segment, in order, even beside another cut. Between an arc's
+  measured points it may be further off: by 8%, or by more once the error is most of the radius.
 - That no segment stays slow where its programmed feed would do no harm, on a family of small jobs.
 - That the command finishes. Each round of slowing is proved to lower the sum of the feeds, but the end
   of the search for feed to give back is only tested.

@@ -1,6 +1,6 @@
 // The expected errors come from control theory or a plain model, and not from running the program.
 import ./geometry { Line, Point, Shape }
-import ./samples { Strokes, drawn_path, ideal_axis, ideal_machine, path_of }
+import ./samples { Stroke, Strokes, drawn_path, ideal_axis, ideal_machine, path_of }
 import ./servo { Axis }
 
 fn errors_with(x: Axis, y: Axis, lines: [Str]) -> List<F64> {
@@ -212,11 +212,60 @@ fn expect_no_hidden_error(path: [Segment], x: Drive, y: Drive) {
 
   for i, segment in path {
     expect passes_in_order(track, model_landmarks(segment.shape), allowed[i])
-
-    // Between two landmarks, an arc may bulge out of reach by a factor of 1 / cos 22.5°.
-    bulge = if segment.shape is :arc(_) { 1.083 } else { 1.0 }
     all_along = List.filled_by(101, percent => segment.shape.point_at(F64(percent) / 100.0))
-    expect passes_in_order(track, all_along, allowed[i] * bulge)
+    expect passes_in_order(track, all_along, reach_between_landmarks(segment.shape, allowed[i]))
+  }
+}
+
+// An arc may bulge out by a factor of 1 / cos 22.5°. A tool that passes behind the center may miss
+// a point by up to the chord of 22.5° more. That takes an error as large as the radius, or most of
+// it on more than half a circle, whose ends lie behind the center too.
+fn reach_between_landmarks(shape: Shape, error: F64) -> F64 {
+  :arc(curve) = shape else return error
+  is_over_half = curve.sweep.abs().to_degrees() > 180.0
+  can_pass_behind = error >= curve.radius or (is_over_half and error > curve.radius / 2.0)
+  if can_pass_behind { error + 0.391 * curve.radius } else { 1.083 * error }
+}
+
+// In each of these the tool passes behind the center of the arc at `index`.
+test "an arc that's cut on the wrong side of its center is off by most of its radius" {
+  line = Stroke { heading: 0, reach: :short, bend: none, pace: :steady }
+  circle = Stroke { ..line, bend: some(:circle) }
+  hook = Stroke { ..line, bend: some(:right), pace: :flat_out }
+  dot = Stroke { ..circle, heading: 1, reach: :speck }
+  cases: List<(Strokes, Int, Drive, Drive)> = [
+    ([dot, Stroke { ..hook, heading: 1, reach: :speck }, dot], 1, :ideal, :ringing),
+    ([line, Stroke { ..circle, kink: some(:reversal) }, line], 1, :sluggish, :loose),
+    (
+      [
+        Stroke { ..line, heading: 3 },
+        circle,
+        Stroke { ..line, heading: 4, bend: some(:left) },
+        Stroke { ..line, pace: :flat_out, kink: some(:shallow) },
+      ],
+      1,
+      :ringing,
+      :sluggish,
+    ),
+    (
+      [
+        Stroke { ..line, heading: 1 },
+        Stroke { ..hook, reach: :speck, kink: some(:shallow) },
+        Stroke { ..hook, bend: some(:left), kink: some(:faint) },
+        Stroke { ..hook, reach: :speck, kink: some(:faint) },
+        Stroke { ..hook, kink: some(:reversal) },
+      ],
+      4,
+      :sluggish,
+      :loose,
+    ),
+  ]
+
+  for (strokes, index, x, y) in cases {
+    path = drawn_path(strokes)
+    error = cut(Machine { ..ideal_machine, x: x.axis, y: y.axis }, path).errors[index]
+    expect F64(error.units) / 10_000.0 >= 0.9 * strokes[index].reach.millimeters
+    expect_no_hidden_error(path, x, y)
   }
 }
 
