@@ -44,6 +44,20 @@ pub fn Shape.direction_at(self, fraction: F64) -> Point {
   }
 }
 
+// Returns the part between two fractions.
+pub fn Shape.part(self, from: F64, until: F64) -> Shape {
+  match self {
+    :line(_) => line(@point_at(from), @point_at(until))
+    :arc(curve) => {
+      // Rounding makes an eighth of a turn exactly the 45° that one would enter, and not a hair
+      // more, which would be measured at one more point.
+      degrees = (curve.sweep.to_degrees() * (until - from)).round_to(12)
+      start_angle = curve.start_angle + curve.sweep * from
+      :arc(Arc { ..curve, start_angle, sweep: degrees.to_radians() })
+    }
+  }
+}
+
 pub fn Shape.distance_to(self, point: Point) -> F64 {
   match self {
     :line(straight) => straight.distance_to(point)

@@ -21,4 +21,10 @@ pub data Machine {
   corner_jump: F64,   // the largest sudden change of velocity at a corner, in mm/min
 }
 
-pub data Job { machine: Machine, tolerance: Millimeters, min_feed: Feed, path: List<Segment> }
+pub data Job {
+  machine: Machine,
+  tolerance: Millimeters,
+  min_feed: Feed,
+  zone: F64? = none,  // the shortest part of a segment that may get a feed of its own, in mm
+  path: List<Segment>,
+}

@@ -12,7 +12,7 @@ const max_coordinate = 1e6
 // There's no line number if the mistake is that something's missing from the file.
 pub data Mistake { line_number: Int?, message: Text }
 
-data Goal { tolerance: Millimeters, min_feed: Feed }
+data Goal { tolerance: Millimeters, min_feed: Feed, zone: F64? }
 data Planner { acceleration: F64, corner_jump: F64 }
 
 // What the lines so far have said.
@@ -38,7 +38,7 @@ pub fn parse(input: [u8]) -> Job {
     }
   }
 
-  Goal { tolerance, min_feed } = draft.goal else fail missing("goal line")
+  Goal { tolerance, min_feed, zone } = draft.goal else fail missing("goal line")
   Planner { acceleration, corner_jump } = draft.planner else fail missing("planner line")
   x = draft.x else fail missing("x_axis line")
   y = draft.y else fail missing("y_axis line")
@@ -47,6 +47,7 @@ pub fn parse(input: [u8]) -> Job {
     machine: Machine { x, y, acceleration, corner_jump },
     tolerance,
     min_feed,
+    zone,
     path: draft.path,
   }
 }
@@ -86,7 +87,11 @@ fn Draft.add(edit self, keyword: Str, words: [Str], line_number: Int) {
 
 fn read_goal(edit given: Fields) -> Goal {
   if Millimeters.read(given.word("tolerance")) is some(tolerance) and tolerance > 0 {
-    return Goal { tolerance, min_feed: read_feed(edit given, "min_feed") }
+    return Goal {
+      tolerance,
+      min_feed: read_feed(edit given, "min_feed"),
+      zone: if given.has("zone") { given.number("zone", 0.1, 1e4) } else { none },
+    }
   }
 
   fail Problem { message: "tolerance must be a number above 0, with at most 4 decimal places" }

@@ -64,6 +64,14 @@ test "a value that's out of range is refused" {
     == "3: with this mass and these gains, the axis is unstable at any feed"
 }
 
+test "a zone is optional, and from 0.1 to 10000" {
+  expect parse(whole_job).zone is none
+  zone = each(0.1, 2.5, 10_000.0)
+  expect parse(whole_job.replace("goal", "goal zone={zone}")).zone == zone
+  expect mistake_after("goal", "goal zone={each("0.09", "10000.1", "0", "-1", "nan", "", "1mm")}")
+    == "1: zone must be a number from 0.1 to 10000"
+}
+
 test "zero may be given wherever there's none of something" {
   field = each(
     "corner_jump=600",
