@@ -1,4 +1,3 @@
-import ./geometry
 import ./samples { Strokes, drawn_path, ideal_machine, path_of }
 
 fn job_of(path: List<Segment>, zone: F64?) -> Job {

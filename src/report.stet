@@ -1,14 +1,19 @@
 // What the command prints.
 import unicode
 import ./geometry { Shape }
-import ./job { Job }
+import ./job { Job, Segment }
 import ./revision { Attempt, Revision }
 
 pub fn describe(job: Job, revised: Revision) -> Text {
   claim result.ends_with(verdict(job, revised.after))
 
   Revision { before, after } = revised
-  slowed = List.filled_by(job.path.size, i => is_slowed(revised, i)).count(is_so => is_so)
+  var slowed_lines = Set<Int>()
+  for i, row in after.path {
+    if is_slowed(revised, i) { slowed_lines.add(row.line_number) }
+  }
+
+  slowed = slowed_lines.size
   lines: List<Text> = [
     segment_table(job, revised),
     "Slowed {slowed.with_commas()} of {job.path.size.with_noun("segment", "segments")}.",
@@ -23,9 +28,23 @@ fn is_slowed(revised: Revision, index: Int) -> Bool {
   revised.after.path[index].feed < revised.before.path[index].feed
 }
 
+// Returns "4" for a segment in one piece, and "4.1", "4.2" and so on for one that's divided. The
+// pieces of a segment are the rows from its input line.
+fn row_numbers(rows: [Segment]) -> List<Text> {
+  var numbers = List<Text>()
+  for segment, pieces in rows.chunks_by(row => row.line_number) {
+    for piece in 1..=pieces.size {
+      numbers.push(if pieces.size == 1 { "{segment + 1}" } else { "{segment + 1}.{piece}" })
+    }
+  }
+
+  numbers
+}
+
 fn segment_table(job: Job, revised: Revision) -> Text {
   Revision { before, after } = revised
-  var results: List<Text> = List.filled_by(job.path.size, i => {
+  numbers = row_numbers(after.path)
+  var results: List<Text> = List.filled_by(after.path.size, i => {
     if is_slowed(revised, i) { "slowed" } else { "kept" }
   })
 
@@ -37,7 +56,7 @@ fn segment_table(job: Job, revised: Revision) -> Text {
   for i, segment in after.path {
     end = segment.shape.point_at(1.0)
     rows.push([
-      "{i + 1}",
+      numbers[i],
       shape_name(segment.shape),
       coordinate(end.x),
       coordinate(end.y),
@@ -65,22 +84,24 @@ fn coordinate(value: F64) -> Text {
 }
 
 fn verdict(job: Job, after: Attempt) -> Text {
-  // Any segments that are out of tolerance are named in order, and then nothing else is said.
+  // Any rows that are out of tolerance are named in order, and then nothing else is said.
   claim if after.outcome.errors.any(error => error > job.tolerance) {
-    result.bytes == after.offenders(job).flat_map(i => failure_line(job, after, i).bytes)
+    numbers = row_numbers(after.path)
+    result.bytes == after.offenders(job).flat_map(i => failure_line(job, after, numbers, i).bytes)
   }
 
   failures = after.offenders(job)
   if failures.is_empty() { return "Every segment is within {job.tolerance} mm.\n" }
 
+  numbers = row_numbers(after.path)
   var text = ""
-  for i in failures { text.add(failure_line(job, after, i)) }
+  for i in failures { text.add(failure_line(job, after, numbers, i)) }
   text
 }
 
-fn failure_line(job: Job, after: Attempt, index: Int) -> Text {
+fn failure_line(job: Job, after: Attempt, numbers: [Text], index: Int) -> Text {
   segment = after.path[index]
-  "FAILED: segment {index + 1} (input line {segment.line_number}) "
+  "FAILED: segment {numbers[index]} (input line {segment.line_number}) "
     + "is off by {after.outcome.errors[index]} mm at {segment.feed} mm/min, "
     + "and the tolerance is {job.tolerance} mm.\n"
 }
