@@ -23,6 +23,19 @@ pub fn undivided(job: Job, path: [Segment]) -> List<Piece> {
   })
 }
 
+pub fn Piece.steps(self) -> Int { @until - @from }
+
+pub fn Piece.is_slowed(self, job: Job) -> Bool { @feed < job.path[@segment].feed }
+
+// Returns the index of the piece that holds the first step of `run`.
+pub fn index_at(pieces: [Piece], run: Piece) -> Int {
+  pieces.partition_point(piece => (piece.segment, piece.until) <= (run.segment, run.from))
+}
+
+pub fn rows_of(job: Job, pieces: [Piece]) -> List<Segment> {
+  pieces.map(piece => piece.as_segment(job))
+}
+
 // Returns the piece as if it had been entered as a segment, on its own segment's input line.
 pub fn Piece.as_segment(self, job: Job) -> Segment {
   Segment { line_number, shape, .. } = job.path[@segment]

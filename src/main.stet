@@ -3,7 +3,7 @@ import io
 import system
 import ./job_file
 import ./report
-import ./revision
+import ./zones
 
 const out_of_tolerance: u8 = 1
 const bad_input: u8 = 2
@@ -20,16 +20,16 @@ fn report_error(exit_code: u8, message: Str) -> u8 {
 }
 
 fn main() -> u8 {
-  claim before revision.revise(given) {
+  claim before zones.revise(given) {
     last job_file.parse(_) returned job and identical(given, job)
   }
 
-  claim after job_file.parse(_) returned _ { revision.revise called }
+  claim after job_file.parse(_) returned _ { zones.revise called }
 
   // Unless the output is lost, it's the report of that revision, and the exit code is 1 if any
-  // segment is out of tolerance and otherwise 0.
+  // row is out of tolerance and otherwise 0.
   claim if result != 3 {
-    every revision.revise(job) returned revised {
+    every zones.revise(job) returned revised {
       has_failure = revised.after.outcome.errors.any(error => error > job.tolerance)
       result == (if has_failure { 1 } else { 0 })
         and io.printed() == report.describe(job, revised).bytes
@@ -46,7 +46,7 @@ fn main() -> u8 {
     return report_error(bad_input, place + mistake.message)
   }
 
-  revised = revision.revise(job)
+  revised = zones.revise(job)
   io.with_stdout(add => add(report.describe(job, revised))) catch e {
     return report_error(output_lost, "the output is incomplete: {e.text()}")
   }

@@ -132,6 +132,171 @@ test "a reader that goes away ends the tool with 141" with scenarios {
   })
 }
 
+fn expect_result(input: Str, expected: CommandResult) {
+  with_tool(() => { expect run_command("", input: input) == expected })
+}
+
+test "only the step before a corner is slowed" with scenarios {
+  input = """
+    goal tolerance=0.5098 min_feed=1200 zone=10
+    planner acceleration=5000 corner_jump=6000
+    x_axis mass=10 position_gain=20 velocity_gain=20000 friction=5 backlash=0
+    y_axis mass=10 position_gain=20 velocity_gain=20000 friction=5 backlash=0
+    start x=0 y=0
+    line x=40 y=0 feed=6000
+    line x=40 y=20 feed=1200
+    """
+  stdout = """
+      #  shape    to x    to y  feed   error  new feed  new error  result
+    1.1  line   30.000   0.000  6000  0.0000      6000     0.0000  kept
+    1.2  line   40.000   0.000  6000  1.1844      1200     0.5098  slowed
+      2  line   40.000  20.000  1200  1.1844      1200     0.5098  kept
+
+    Slowed 1 of 2 segments.
+    Cycle time: 1.818 s (was 1.418 s)
+    Every segment is within 0.5098 mm.
+
+    """
+  expect_result(input, CommandResult { stdout })
+}
+
+test "the pieces at a corner that can't be mended are named as failures" with scenarios {
+  input = """
+    goal tolerance=0.02 min_feed=600 zone=25
+    planner acceleration=1000
+    x_axis mass=10 position_gain=50 velocity_gain=20000 friction=5 backlash=0
+    y_axis mass=10 position_gain=50 velocity_gain=20000 friction=5 backlash=0
+    start x=0 y=0
+    line x=50 y=0 feed=6000
+    line x=50 y=50 feed=6000
+    """
+  stdout = """
+      #  shape    to x    to y  feed   error  new feed  new error  result
+    1.1  line   25.000   0.000  6000  0.0000      6000     0.0000  kept
+    1.2  line   50.000   0.000  6000  0.1430       600     0.0733  FAILED
+    2.1  line   50.000  25.000  6000  0.1430       600     0.0733  FAILED
+    2.2  line   50.000  50.000  6000  0.0071      6000     0.0071  kept
+
+    Slowed 2 of 2 segments.
+    Cycle time: 5.691 s (was 1.200 s)
+    FAILED: segment 1.2 (input line 6) is off by 0.0733 mm at 600 mm/min, and the tolerance is 0.0200 mm.
+    FAILED: segment 2.1 (input line 7) is off by 0.0733 mm at 600 mm/min, and the tolerance is 0.0200 mm.
+
+    """
+  expect_result(input, CommandResult { exit_code: 1, stdout })
+}
+
+test "a diagonal is divided, and later segments keep their numbers" with scenarios {
+  input = """
+    goal tolerance=0.02 min_feed=600 zone=15
+    planner acceleration=1000
+    x_axis mass=10 position_gain=50 velocity_gain=20000 friction=5 backlash=0
+    y_axis mass=10 position_gain=50 velocity_gain=20000 friction=5 backlash=0
+    start x=0 y=0
+    line x=30 y=40 feed=6000
+    line x=54 y=22 feed=600
+    line x=62 y=16 feed=3000
+    """
+  stdout = """
+      #  shape    to x    to y  feed   error  new feed  new error  result
+    1.1  line   20.000  26.667  6000  0.0010      6000     0.0010  kept
+    1.2  line   30.000  40.000  6000  0.1339       600     0.0752  FAILED
+      2  line   54.000  22.000   600  0.1339       600     0.0752  FAILED
+      3  line   62.000  16.000  3000  0.0071      3000     0.0071  kept
+
+    Slowed 1 of 3 segments.
+    Cycle time: 5.341 s (was 3.846 s)
+    FAILED: segment 1.2 (input line 6) is off by 0.0752 mm at 600 mm/min, and the tolerance is 0.0200 mm.
+    FAILED: segment 2 (input line 7) is off by 0.0752 mm at 600 mm/min, and the tolerance is 0.0200 mm.
+
+    """
+  expect_result(input, CommandResult { exit_code: 1, stdout })
+}
+
+test "an arc is slowed only where an axis reverses" with scenarios {
+  input = """
+    goal tolerance=0.03 min_feed=1200 zone=12
+    planner acceleration=1000
+    x_axis mass=10 position_gain=50 velocity_gain=20000 friction=5 backlash=0.2 feedback=scale
+    y_axis mass=10 position_gain=50 velocity_gain=20000 friction=5 backlash=0
+    start x=0 y=0
+    arc center_x=0 center_y=-20 degrees=-180 feed=2000
+    """
+  stdout = """
+      #  shape    to x     to y  feed   error  new feed  new error  result
+    1.1  arc    19.021  -13.820  2000  0.0138      2000     0.0134  kept
+    1.2  arc    19.021  -26.180  2000  0.0959      1200     0.0842  FAILED
+    1.3  arc     0.000  -40.000  2000  0.0152      2000     0.0152  kept
+
+    Slowed 1 of 1 segment.
+    Cycle time: 2.191 s (was 1.932 s)
+    FAILED: segment 1.2 (input line 6) is off by 0.0842 mm at 1200 mm/min, and the tolerance is 0.0300 mm.
+
+    """
+  expect_result(input, CommandResult { exit_code: 1, stdout })
+}
+
+test "a job that's all within tolerance isn't divided" with scenarios {
+  input = """
+    goal tolerance=0.2 min_feed=600 zone=0.1
+    planner acceleration=1000
+    x_axis mass=10 position_gain=50 velocity_gain=20000 friction=5 backlash=0
+    y_axis mass=10 position_gain=50 velocity_gain=20000 friction=5 backlash=0
+    start x=0 y=0
+    line x=50 y=0 feed=6000
+    line x=50 y=50 feed=6000
+    """
+  stdout = """
+    #  shape    to x    to y  feed   error  new feed  new error  result
+    1  line   50.000   0.000  6000  0.1430      6000     0.1430  kept
+    2  line   50.000  50.000  6000  0.1430      6000     0.1430  kept
+
+    Slowed 0 of 2 segments.
+    Cycle time: 1.200 s (was 1.200 s)
+    Every segment is within 0.2000 mm.
+
+    """
+  expect_result(input, CommandResult { stdout })
+}
+
+test "a segment that's shorter than two zones isn't divided" with scenarios {
+  input = """
+    goal tolerance=0.02 min_feed=600 zone=25.001
+    planner acceleration=1000
+    x_axis mass=10 position_gain=50 velocity_gain=20000 friction=5 backlash=0
+    y_axis mass=10 position_gain=50 velocity_gain=20000 friction=5 backlash=0
+    start x=0 y=0
+    line x=50 y=0 feed=6000
+    line x=50 y=50 feed=6000
+    """
+  stdout = """
+    #  shape    to x    to y  feed   error  new feed  new error  result
+    1  line   50.000   0.000  6000  0.1430       600     0.0733  FAILED
+    2  line   50.000  50.000  6000  0.1430       600     0.0733  FAILED
+
+    Slowed 2 of 2 segments.
+    Cycle time: 10.020 s (was 1.200 s)
+    FAILED: segment 1 (input line 6) is off by 0.0733 mm at 600 mm/min, and the tolerance is 0.0200 mm.
+    FAILED: segment 2 (input line 7) is off by 0.0733 mm at 600 mm/min, and the tolerance is 0.0200 mm.
+
+    """
+  expect_result(input, CommandResult { exit_code: 1, stdout })
+}
+
+test "a zone that's too short is refused" with scenarios {
+  input = """
+    goal tolerance=0.02 min_feed=600 zone=0.09
+    planner acceleration=1000
+    x_axis mass=10 position_gain=50 velocity_gain=20000 friction=5 backlash=0
+    y_axis mass=10 position_gain=50 velocity_gain=20000 friction=5 backlash=0
+    start x=0 y=0
+    line x=50 y=0 feed=6000
+    line x=50 y=50 feed=6000
+    """
+  stderr = "contour: line 1: zone must be a number from 0.1 to 10000\n"
+  expect_result(input, CommandResult { exit_code: 2, stderr })
+}
+
 // Generated jobs lie on a grid of whole millimeters, so that where each segment ends can be worked
 // out here without the program's geometry.
 type Offset = Int where -4 <= it <= 4

@@ -67,7 +67,7 @@ pub fn revise(job: Job) -> Revision {
   Revision { before, after: give_back(job, bisected, :restoring) }
 }
 
-fn Attempt.new(job: Job, take path: List<Segment>) -> Attempt {
+pub fn Attempt.new(job: Job, take path: List<Segment>) -> Attempt {
   outcome = simulation.cut(job.machine, path)
   Attempt { path, outcome }
 }
@@ -115,7 +115,7 @@ spec fn is_slowed_or_astray(attempt: Attempt, job: Job, index: Int) -> Bool {
 }
 
 // Returns none if there's nothing left to slow.
-fn slow_offenders(job: Job, attempt: Attempt) -> List<Segment>? {
+pub fn slow_offenders(job: Job, attempt: Attempt) -> List<Segment>? {
   require attempt.outcome.errors.size == attempt.path.size
   claim (result is none) == is_settled(attempt, job)
   claim if result is some(slowed) {

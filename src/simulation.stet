@@ -13,6 +13,13 @@ const settling_time = 20.0
 // There's an error for each segment. `seconds` is the planned cycle time.
 pub data Outcome { errors: List<Millimeters>, seconds: F64 }
 
+fn response_seconds(machine: Machine) -> F64 {
+  max(machine.x.response_seconds(), machine.y.response_seconds())
+}
+
+// How long the tool goes on showing what it was last told to do.
+pub fn lag_seconds(machine: Machine) -> F64 { watch_margin * response_seconds(machine) }
+
 pub fn cut(machine: Machine, path: [Segment]) -> Outcome {
   claim result.errors.size == path.size
   claim if motion.plan(machine, path).last() is some(move) {
@@ -21,10 +28,10 @@ pub fn cut(machine: Machine, path: [Segment]) -> Outcome {
 
   moves = motion.plan(machine, path)
   seconds = moves.last()?.ends_at else return Outcome { errors: [], seconds: 0.0 }
-  response = max(machine.x.response_seconds(), machine.y.response_seconds())
+  response = response_seconds(machine)
   start = path[0].shape.point_at(0.0)
   var x = Servo(machine.x, start.x), y = Servo(machine.y, start.y)
-  var track = Gauge(moves, watch_margin * response, start)
+  var track = Gauge(moves, lag_seconds(machine), start)
 
   var current = 0, cycles = 0, time = 0.0
   while time < seconds + settling_time * response {

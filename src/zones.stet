@@ -1,0 +1,118 @@
+// Slows only the parts of segments that need it. It starts from the feeds for whole segments, and
+// keeps a change only if that saves time and adds no failure, so zones never cost anything.
+import ./division { Piece, index_at, with_changes }
+import ./job { Job }
+import ./offers { Offer, Search, Stage }
+import ./revision { Attempt, Revision }
+
+// A division of the path, and how it cut. The attempt has a row for each piece.
+data Layout { pieces: List<Piece>, attempt: Attempt }
+
+pub fn revise(job: Job) -> Revision {
+  whole = revision.revise(job)
+  pieces = division.undivided(job, whole.after.path)
+  if not pieces.any(piece => piece.steps() > 1 and piece.is_slowed(job)) { return whole }
+
+  best = refine(job, Layout { pieces, attempt: whole.after })
+  programmed = best.pieces.map(piece => Piece { ..piece, feed: job.path[piece.segment].feed })
+  Revision { before: Layout(job, programmed).attempt, after: best.attempt }
+}
+
+fn Layout.new(job: Job, take pieces: List<Piece>) -> Layout {
+  attempt = Attempt(job, division.rows_of(job, pieces))
+  Layout { pieces, attempt }
+}
+
+// One change may make room for another, so the stages are repeated until they win nothing.
+fn refine(job: Job, start: Layout) -> Layout {
+  var best = start
+  loop {
+    seconds = best.attempt.outcome.seconds
+    for stage in Stage.all { best = give_back(job, best, Search(job, stage, best.pieces)) }
+    if not (best.attempt.outcome.seconds < seconds) { return best }
+  }
+}
+
+fn give_back(job: Job, start: Layout, take search: Search) -> Layout {
+  var best = start
+  loop {
+    round = search.propose(job, best.pieces)
+    if round.is_empty() { return best }
+
+    trial = Layout(job, with_offers(best.pieces, round))
+    harmed = trial.harm_since(job, best)
+    var harmless = List<Offer>()
+    for offer in round {
+      if harmed[offer.near_from..offer.near_until].has(true) {
+        search.learn(offer, false)
+      } else {
+        harmless.push(offer)
+      }
+    }
+
+    if harmless.is_empty() { continue }
+
+    // Any change shifts the instants at which all that follows is sampled. That can tip a distant
+    // piece over the tolerance, and settling mends it.
+    next = settle(
+      job,
+      if harmless.size == round.size {
+        trial
+      } else {
+        Layout(job, with_offers(best.pieces, harmless))
+      },
+    )
+
+    new_failures = next.harm_since(job, best)
+    if new_failures.has(true) {
+      // The other offers come again in the next round.
+      for offer in last_before_each(harmless, new_failures) { search.learn(offer, false) }
+    } else {
+      is_faster = next.attempt.outcome.seconds < best.attempt.outcome.seconds
+      for offer in harmless { search.learn(offer, is_faster) }
+      if is_faster { best = next }
+    }
+  }
+}
+
+fn with_offers(pieces: [Piece], round: [Offer]) -> List<Piece> {
+  with_changes(pieces, round.map(offer => offer.change))
+}
+
+// Returns, for each of the earlier pieces, whether one that begins in it is now out of tolerance. A
+// failure may stay one, unless it has been given a higher feed.
+fn Layout.harm_since(self, job: Job, earlier: Layout) -> List<Bool> {
+  var harmed = List.filled(earlier.pieces.size, false)
+  for index in @attempt.offenders(job) {
+    piece = @pieces[index]
+    was = index_at(earlier.pieces, piece)
+    if piece.feed > job.min_feed or earlier.attempt.outcome.errors[was] <= job.tolerance {
+      harmed[was] = true
+    }
+  }
+
+  harmed
+}
+
+// Returns the offers to blame for harm that may be near none of them.
+fn last_before_each(round: [Offer], harmed: [Bool]) -> List<Offer> {
+  var blamed = List<Offer>()
+  for index, offer in round {
+    from = if index == 0 { 0 } else { offer.near_from }
+    until = round.get(index + 1)?.near_from else harmed.size
+    if harmed[from..until].has(true) { blamed.push(offer) }
+  }
+
+  blamed
+}
+
+// Neighbors that come to the same feed are one piece, which is measured afresh.
+fn settle(job: Job, start: Layout) -> Layout {
+  var layout = start
+  while revision.slow_offenders(job, layout.attempt) is some(path) {
+    changes = List.filled_by(path.size, i => Piece { ..layout.pieces[i], feed: path[i].feed })
+    layout = Layout(job, with_changes(layout.pieces, changes))
+  }
+
+  layout
+}
