@@ -34,6 +34,7 @@ pub type Gauge {
   tool: Point,
   watched_from: Int = 0,
   watched_until: Int = 0,
+  pub readonly stray: F64 = 0.0,  // how far the tool is from the path now
 }
 
 // Each segment is watched for `margin_seconds` before and after its move, and from then on for as
@@ -77,6 +78,7 @@ pub fn Gauge.record(edit self, time: F64, tool: Point) {
   }
 
   @tool = tool
+  @stray = stray
   while @watched_from + 1 < @watched_until
       and @moves[@watched_from].ends_at + @margin_seconds < time
       and (@watched_from < nearest or @readings[@watched_from].is_left_behind(tool)) {

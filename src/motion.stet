@@ -116,11 +116,13 @@ fn Move.new(shape: Shape, ramp: Ramp, acceleration: F64, starts_at: F64) -> Move
 }
 
 // Once the move is over, the position stays at its end.
-pub fn Move.position_at(self, time: F64) -> Point {
-  if time >= @ends_at { return @shape.point_at(1.0) }
+pub fn Move.position_at(self, time: F64) -> Point { @shape.point_at(@fraction_at(time)) }
+
+pub fn Move.fraction_at(self, time: F64) -> F64 {
+  if time >= @ends_at { return 1.0 }
   elapsed = time - @starts_at
   climb_left = max(@climb_seconds - elapsed, 0.0)
   braked = max(@brake_seconds - (@ends_at - time), 0.0)
   lost = @acceleration * (@climb_seconds.powi(2) - climb_left.powi(2) + braked.powi(2)) / 2.0
-  @shape.point_at((@peak_speed * elapsed - lost) / @shape.length())
+  (@peak_speed * elapsed - lost) / @shape.length()
 }

@@ -1,7 +1,7 @@
 // Proposes steps of slowed pieces that might take a higher feed. It decides nothing, since the
 // zones module tries each offer.
 import ./division { Piece, index_at, with_changes }
-import ./job { Job }
+import ./job { Feed, Job }
 import ./motion
 import ./simulation
 
@@ -15,6 +15,7 @@ const max_neighbors = 8
 const growth = 8
 
 pub type Stage =
+  | opening(F64)    // a piece's calm parts get this share of the way back to its programmed feed
   | restoring       // all of a piece gets its programmed feed
   | trimming_start  // its first steps get the feed before them, or else the programmed one
   | trimming_end    // and likewise its last steps
@@ -29,11 +30,16 @@ pub data Offer { bracket: Int, change: Piece, near_from: Int, near_until: Int }
 pub type Search { stage: Stage, brackets: List<Bracket> }
 
 pub fn Search.new(job: Job, stage: Stage, pieces: [Piece]) -> Search {
+  if stage is :opening(share) {
+    return Search { stage, brackets: openings(job, pieces, share) }
+  }
+
   var brackets = List<Bracket>()
   for index, piece in pieces {
     programmed = Piece { ..piece, feed: job.path[piece.segment].feed }
     if piece.feed == programmed.feed { continue }
     match stage {
+      :opening(_) => {}
       :restoring => brackets.push(all_or_nothing(programmed))
       :trimming_start => brackets.push(trim(piece, pieces.get(index - 1), programmed))
       :trimming_end => brackets.push(trim(piece, pieces.get(index + 1), programmed))
@@ -41,6 +47,50 @@ pub fn Search.new(job: Job, stage: Stage, pieces: [Piece]) -> Search {
   }
 
   Search { stage, brackets }
+}
+
+// Cuts the path with the slowed pieces at higher feeds, to see where on them the tool strays.
+fn openings(job: Job, pieces: [Piece], share: F64) -> List<Bracket> {
+  raised = pieces.map(piece => {
+    if piece.steps() < 3 {
+      piece
+    } else {
+      Piece { ..piece, feed: part_way_back(job, piece, share) }
+    }
+  })
+
+  if raised == pieces { return [] }
+  var brackets = List<Bracket>()
+  for index, spans in simulation.calm_spans(
+    job.machine,
+    division.rows_of(job, raised),
+    job.tolerance,
+  ) {
+    piece = pieces[index]
+    if raised[index] == piece { continue }
+
+    // The tool has to be slow for a while before it has lost the lag of the higher feed.
+    margin = simulation.lag_seconds(job.machine) / seconds_at_feed(job, piece)
+    for span in spans {
+      from = piece.from + whole_steps(((span.from + margin) * F64(piece.steps())).ceil())
+      until = piece.from + whole_steps(((span.until - margin) * F64(piece.steps())).floor())
+      if from < until {
+        target = Piece { ..raised[index], from, until }
+        brackets.push(Bracket { ..all_or_nothing(target), works: 0 })
+      }
+    }
+  }
+
+  brackets
+}
+
+fn whole_steps(steps: F64) -> Int { steps.to_int() else panic("a piece's steps can be counted") }
+
+// The way from a piece's feed back to the programmed one is measured by ratio.
+fn part_way_back(job: Job, piece: Piece, share: F64) -> Feed {
+  programmed = job.path[piece.segment].feed
+  feed = F64(piece.feed) * (F64(programmed) / F64(piece.feed)).pow(share)
+  feed.round().to_int_clamped(piece.feed, programmed)
 }
 
 fn all_or_nothing(target: Piece) -> Bracket {
@@ -58,6 +108,10 @@ fn trim(piece: Piece, neighbor: Piece?, programmed: Piece) -> Bracket {
 
 fn Bracket.change(self, stage: Stage) -> Piece {
   match stage {
+    :opening(_) => {
+      from = @target.from + (@target.steps() - @next) / 2
+      Piece { ..@target, from, until: from + @next }
+    }
     :restoring => @target
     :trimming_start => Piece { ..@target, until: @target.from + @next }
     :trimming_end => Piece { ..@target, from: @target.until - @next }
@@ -68,7 +122,11 @@ fn Bracket.change(self, stage: Stage) -> Piece {
 pub fn Search.learn(edit self, offer: Offer, is_taken: Bool) {
   edit bracket = @brackets[offer.bracket]
   if is_taken { bracket.works = bracket.next } else { bracket.refused = bracket.next }
-  bracket.next = min(growth * bracket.works, (bracket.works + bracket.refused) / 2)
+  halfway = (bracket.works + bracket.refused) / 2
+  bracket.next = match @stage {
+    :opening(_) | :restoring => if is_taken { bracket.works } else { halfway }
+    :trimming_start | :trimming_end => min(growth * bracket.works, halfway)
+  }
 }
 
 // Returns the next round in path order, or nothing when the search is over. No piece is near two of

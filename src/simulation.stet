@@ -2,13 +2,16 @@
 import vectors { vec2 }
 import ./gauge { Gauge }
 import ./job { Machine, Millimeters, Segment }
-import ./motion
+import ./motion { Move }
 import ./servo { Servo, cycle_seconds }
 
 // These are in multiples of the slower axis's response time. After the first, under 1% of a lag is
 // left. The second is how long the tool gets to reach the end of the path.
 const watch_margin = 5.0
 const settling_time = 20.0
+
+// A stray takes about this many response times to build up from its cause.
+const calm_margin = 2.0
 
 // There's an error for each segment. `seconds` is the planned cycle time.
 pub data Outcome { errors: List<Millimeters>, seconds: F64 }
@@ -28,13 +31,51 @@ pub fn cut(machine: Machine, path: [Segment]) -> Outcome {
 
   moves = motion.plan(machine, path)
   seconds = moves.last()?.ends_at else return Outcome { errors: [], seconds: 0.0 }
-  response = response_seconds(machine)
-  start = path[0].shape.point_at(0.0)
+  errors = run(machine, moves, (_, _) => {}).map(error => {
+    Millimeters.from_float(error, :half_up) else panic("stable axes stay near the table")
+  })
+
+  Outcome { errors, seconds }
+}
+
+// A part of a segment, as fractions of its length.
+pub data Span { from: F64, until: F64 }
+
+// Returns, for each segment, the parts that are well clear of any stray beyond the tolerance. Its
+// ends never are, since a corner that's cut short may not show as a stray.
+pub fn calm_spans(machine: Machine, path: [Segment], tolerance: Millimeters) -> List<List<Span>> {
+  moves = motion.plan(machine, path)
+  limit = (F64(tolerance.units) + 0.5) / 10_000.0
+  margin = calm_margin * response_seconds(machine)
+  var spans = moves.map(_ => List<Span>()), current = 0, calm_since = 0.0
+  _ = run(machine, moves, (time, stray) => {
+    while moves.get(current) is some(move) and (stray >= limit or move.ends_at < time) {
+      (from, until) = (calm_since + margin, time - margin)
+      if from < until {
+        spans[current].push(Span { from: move.fraction_at(from), until: move.fraction_at(until) })
+      }
+
+      calm_since = time
+      if time <= move.ends_at { break }
+      current += 1
+    }
+  })
+
+  spans
+}
+
+// Returns each move's error. After every cycle, `watch` gets the time and how far off the tool is.
+fn run(machine: Machine, moves: [Move], watch: fn(F64, F64)) -> List<F64> {
+  claim result.size == moves.size
+
+  seconds = moves.last()?.ends_at else return []
+  start = moves[0].shape.point_at(0.0)
   var x = Servo(machine.x, start.x), y = Servo(machine.y, start.y)
   var track = Gauge(moves, lag_seconds(machine), start)
 
+  until = seconds + settling_time * response_seconds(machine)
   var current = 0, cycles = 0, time = 0.0
-  while time < seconds + settling_time * response {
+  while time < until {
     cycles += 1
     time = F64(cycles) * cycle_seconds
     while current + 1 < moves.size and moves[current].ends_at < time { current += 1 }
@@ -42,11 +83,8 @@ pub fn cut(machine: Machine, path: [Segment]) -> Outcome {
     x.follow(command.x)
     y.follow(command.y)
     track.record(time, vec2(x.tool, y.tool))
+    watch(time, track.stray)
   }
 
-  errors = track.errors().map(error => {
-    Millimeters.from_float(error, :half_up) else panic("stable axes stay near the table")
-  })
-
-  Outcome { errors, seconds }
+  track.errors()
 }

@@ -8,6 +8,8 @@ import ./revision { Attempt, Revision }
 // A division of the path, and how it cut. The attempt has a row for each piece.
 data Layout { pieces: List<Piece>, attempt: Attempt }
 
+const stages: List<Stage> = [:opening(1.0), :restoring, :trimming_start, :trimming_end]
+
 pub fn revise(job: Job) -> Revision {
   whole = revision.revise(job)
   pieces = division.undivided(job, whole.after.path)
@@ -28,7 +30,7 @@ fn refine(job: Job, start: Layout) -> Layout {
   var best = start
   loop {
     seconds = best.attempt.outcome.seconds
-    for stage in Stage.all { best = give_back(job, best, Search(job, stage, best.pieces)) }
+    for stage in stages { best = give_back(job, best, Search(job, stage, best.pieces)) }
     if not (best.attempt.outcome.seconds < seconds) { return best }
   }
 }

@@ -23,3 +23,40 @@ test "beside a failure, all but the steps at the corner get their feed back" {
   expect after.path[1].shape.length() < 10.001 and after.path[2].shape.length() < 10.001
   expect after.outcome.errors.map(error => error > 0.02) == [false, true, true, false]
 }
+
+const bracket_machine = """
+  planner acceleration=2000 corner_jump=300
+  x_axis mass=80 position_gain=70 velocity_gain=32000 integral_gain=2.5e6 feedforward=0.7 friction=60 backlash=0.02
+  y_axis mass=25 position_gain=70 velocity_gain=10000 integral_gain=8e5 feedforward=0.7 friction=25 backlash=0.01
+
+  """
+
+test "the plate passes in under 16 s" {
+  set_time_limit(120s)
+  plate = """
+    goal tolerance=0.05 min_feed=200 zone=1
+    start x=0 y=0
+    line x=1000 y=0 feed=12000
+    line x=1000 y=500 feed=12000
+    line x=0 y=500 feed=12000
+    line x=0 y=0 feed=12000
+    """
+  outcome = revised(bracket_machine + plate).after.outcome
+  expect outcome.seconds < 16.0 and outcome.errors.all(error => error <= 0.05)
+}
+
+fn circle_with(zone: F64) -> Attempt {
+  circle = """
+    goal tolerance=0.02 min_feed=200 zone={zone}
+    start x=200 y=0
+    arc center_x=0 center_y=0 degrees=360 feed=9000
+    """
+  revised(bracket_machine + circle).after
+}
+
+test "the circle passes in under 10 s, and is only slow at its three reversals" {
+  set_time_limit(120s)
+  after = circle_with(1.0)
+  expect after.outcome.seconds < 10.0 and after.outcome.errors.all(error => error <= 0.02)
+  expect after.path.map(row => row.feed < 9000) == [false, true, false, true, false, true, false]
+}
