@@ -7,7 +7,7 @@ import ./revision { Attempt, Revision }
 pub fn describe(job: Job, revised: Revision) -> Text {
   claim result.ends_with(verdict(job, revised.after))
 
-  Revision { before, after } = revised
+  Revision { before, after, .. } = revised
   var slowed_lines = Set<Int>()
   for i, row in after.path {
     if is_slowed(revised, i) { slowed_lines.add(row.line_number) }
@@ -42,7 +42,7 @@ fn row_numbers(rows: [Segment]) -> List<Text> {
 }
 
 fn segment_table(job: Job, revised: Revision) -> Text {
-  Revision { before, after } = revised
+  Revision { before, after, .. } = revised
   numbers = row_numbers(after.path)
   var results: List<Text> = List.filled_by(after.path.size, i => {
     if is_slowed(revised, i) { "slowed" } else { "kept" }

@@ -6,7 +6,8 @@ import ./simulation { Outcome }
 // A path with some choice of feeds, and how it cut.
 pub data Attempt { path: List<Segment>, outcome: Outcome }
 
-pub data Revision { before: Attempt, after: Attempt }
+// `effort` is that of all the cuts that were tried.
+pub data Revision { before: Attempt, after: Attempt, effort: F64 = 0.0 }
 
 // The path is the job's, apart from feeds that are lower, but not past the minimum.
 spec fn is_only_slower(path: [Segment], job: Job) -> Bool {
@@ -61,14 +62,18 @@ pub fn revise(job: Job) -> Revision {
     identical(result.after.path, job.path)
   }
 
-  before = Attempt(job, job.path)
-  if before.offenders(job).is_empty() { return Revision { before, after: before } }
-  bisected = give_back(job, settle(job, before), :bisecting)
-  Revision { before, after: give_back(job, bisected, :restoring) }
+  var effort = 0.0
+  before = Attempt(job, job.path, edit effort)
+  if before.offenders(job).is_empty() { return Revision { before, after: before, effort } }
+  settled = settle(job, before, edit effort)
+  bisected = give_back(job, settled, :bisecting, edit effort)
+  after = give_back(job, bisected, :restoring, edit effort)
+  Revision { before, after, effort }
 }
 
-pub fn Attempt.new(job: Job, take path: List<Segment>) -> Attempt {
+pub fn Attempt.new(job: Job, take path: List<Segment>, edit effort: F64) -> Attempt {
   outcome = simulation.cut(job.machine, path)
+  effort += outcome.effort
   Attempt { path, outcome }
 }
 
@@ -87,7 +92,7 @@ pub fn Attempt.offenders(self, job: Job) -> List<Int> {
 }
 
 // Slowing one segment changes how its neighbors are cut, so each round cuts the whole path again.
-fn settle(job: Job, start: Attempt) -> Attempt {
+fn settle(job: Job, start: Attempt, edit effort: F64) -> Attempt {
   proved require is_only_slower(start.path, job), start.outcome.errors.size == start.path.size
   proved require identical(start.outcome, simulation.cut(job.machine, start.path))
   claim is_only_slower(result.path, job), is_settled(result, job)
@@ -104,7 +109,7 @@ fn settle(job: Job, start: Attempt) -> Attempt {
   while slow_offenders(job, attempt) is some(path) {
     invariant is_only_slower(attempt.path, job), attempt.outcome.errors.size == attempt.path.size
 
-    attempt = Attempt(job, path)
+    attempt = Attempt(job, path, edit effort)
   }
 
   attempt
@@ -152,7 +157,7 @@ fn lower_feed(job: Job, feed: Feed, error: Millimeters) -> Feed {
 
 // Wins back feed that settling took needlessly. A round is kept only if, once it's settled in turn,
 // it saves time and adds no failure.
-fn give_back(job: Job, settled: Attempt, stage: Stage) -> Attempt {
+fn give_back(job: Job, settled: Attempt, stage: Stage, edit effort: F64) -> Attempt {
   proved require is_only_slower(settled.path, job), is_settled(settled, job)
   proved require identical(settled.outcome, simulation.cut(job.machine, settled.path))
   claim is_only_slower(result.path, job), is_settled(result, job)
@@ -173,11 +178,12 @@ fn give_back(job: Job, settled: Attempt, stage: Stage) -> Attempt {
 
     // A failure may stay one, unless it's to get its feed back.
     excused = failures.difference(Set.of(round.map(proposal => proposal.index)))
-    trial = Attempt(job, with_proposals(job, best.path, round))
+    trial = Attempt(job, with_proposals(job, best.path, round), edit effort)
     harmless = search.learn(round, trial.offenders(job).filter(i => not excused.has(i)))
     if harmless.is_empty() { continue }
 
-    next = settle(job, Attempt(job, with_proposals(job, best.path, harmless)))
+    faster = Attempt(job, with_proposals(job, best.path, harmless), edit effort)
+    next = settle(job, faster, edit effort)
     if next.outcome.seconds < best.outcome.seconds
         and next.offenders(job).all(i => best.outcome.errors[i] > job.tolerance) {
       // An earlier round may have cured a failure, and this one mustn't bring it back.

@@ -19,7 +19,7 @@ test "only the two segments at a corner are slowed" {
     "line x=52 y=50 feed=6000",
   ])
 
-  Revision { before, after } = revise(job)
+  Revision { before, after, .. } = revise(job)
   expect before.offenders(job) == [1, 2] and after.offenders(job).is_empty()
   expect after.feeds().map(feed => feed < 6000) == [false, true, true, false]
   expect after.outcome.seconds > before.outcome.seconds
@@ -32,14 +32,14 @@ test "a long line that only strayed because of a fillet keeps its feed" {
     "line x=202 y=200 feed=3000",
   ])
 
-  Revision { before, after } = revise(job)
+  Revision { before, after, .. } = revise(job)
   expect before.offenders(job) == [0, 1, 2] and after.offenders(job).is_empty()
   expect after.feeds().map(feed => feed < 3000) == [false, true, false]
 }
 
 test "a circle that the tool leaves before it's closed is slowed, and nothing fails" {
   job = job_of(["arc center_x=0 center_y=50 degrees=360 feed=6000", "line x=-5 y=0 feed=6000"])
-  Revision { before, after } = revise(Job { ..job, tolerance: 0.07 })
+  Revision { before, after, .. } = revise(Job { ..job, tolerance: 0.07 })
   expect before.outcome.errors[0] == before.outcome.errors[1] > 0.07
   expect after.feeds()[0] < 6000 and after.outcome.errors.all(error => error <= 0.07)
 }
@@ -53,7 +53,7 @@ test "a cut that strays onto the one beside it is slowed, and that one isn't" {
     Machine { ..ideal_machine, y: Axis { ..ideal_axis, position_gain: 40.0 } },
   )
 
-  Revision { before, after } = revise(job)
+  Revision { before, after, .. } = revise(job)
   expect before.outcome.errors[2].units == feed * 10_000 / 24_000
   expect after.feeds()[..2] == [120, 120] and after.feeds()[2] <= 1200
   expect after.offenders(job).is_empty()
@@ -150,7 +150,9 @@ const cured_job = """
 
 test "a failure that giving back has cured isn't brought back by a later round" {
   job = job_file.parse(cured_job)
-  expect settle(job, Attempt(job, job.path)).offenders(job) == [0, 1, 4, 5, 7, 9, 10]
+  var effort = 0.0
+  before = Attempt(job, job.path, edit effort)
+  expect settle(job, before, edit effort).offenders(job) == [0, 1, 4, 5, 7, 9, 10]
   expect revise(job).after.offenders(job) == [0, 1, 4, 7, 9, 10]
 }
 

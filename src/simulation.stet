@@ -13,8 +13,9 @@ const settling_time = 20.0
 // A stray takes about this many response times to build up from its cause.
 const calm_margin = 2.0
 
-// There's an error for each segment. `seconds` is the planned cycle time.
-pub data Outcome { errors: List<Millimeters>, seconds: F64 }
+// There's an error for each segment. `seconds` is the planned cycle time, and `effort` is about how
+// long this took to simulate, in seconds of cutting one straight line.
+pub data Outcome { errors: List<Millimeters>, seconds: F64, effort: F64 = 0.0 }
 
 fn response_seconds(machine: Machine) -> F64 {
   max(machine.x.response_seconds(), machine.y.response_seconds())
@@ -35,7 +36,19 @@ pub fn cut(machine: Machine, path: [Segment]) -> Outcome {
     Millimeters.from_float(error, :half_up) else panic("stable axes stay near the table")
   })
 
-  Outcome { errors, seconds }
+  Outcome { errors, seconds, effort: effort_of(machine, moves, seconds) }
+}
+
+// The weights are measured. A clock would be simpler, but then the same job could get other feeds.
+fn effort_of(machine: Machine, moves: [Move], seconds: F64) -> F64 {
+  simulated = seconds + settling_time * response_seconds(machine)
+  var effort = 0.8 * simulated
+  for move in moves {
+    watched = min(move.ends_at - move.starts_at + 2.0 * lag_seconds(machine), simulated)
+    effort += watched * (if move.shape is :arc(_) { 1.2 } else { 0.2 })
+  }
+
+  effort
 }
 
 // A part of a segment, as fractions of its length.

@@ -8,6 +8,17 @@ import ./revision { Attempt, Revision }
 // A division of the path, and how it cut. The attempt has a row for each piece.
 data Layout { pieces: List<Piece>, attempt: Attempt }
 
+// A run may take five times as long as without zones. The search stops once it has taken this many,
+// which leaves room for its last cuts and for effort being an estimate.
+const effort_factor = 3.5
+
+// It may always spend this much, about a twentieth of a second, so a small job isn't cut short.
+const free_effort = 300.0
+
+data Budget { spent: F64, limit: F64 }
+
+fn Budget.is_used_up(self) -> Bool { @spent >= @limit }
+
 const stages: List<Stage> = [:opening(1.0), :restoring, :trimming_start, :trimming_end]
 
 pub fn revise(job: Job) -> Revision {
@@ -15,33 +26,43 @@ pub fn revise(job: Job) -> Revision {
   pieces = division.undivided(job, whole.after.path)
   if not pieces.any(piece => piece.steps() > 1 and piece.is_slowed(job)) { return whole }
 
-  best = refine(job, Layout { pieces, attempt: whole.after })
+  limit = max(effort_factor * whole.effort, whole.effort + free_effort)
+  var budget = Budget { spent: whole.effort, limit }
+  best = refine(job, Layout { pieces, attempt: whole.after }, edit budget)
   programmed = best.pieces.map(piece => Piece { ..piece, feed: job.path[piece.segment].feed })
-  Revision { before: Layout(job, programmed).attempt, after: best.attempt }
+  before = Layout(job, programmed, edit budget).attempt
+  Revision { before, after: best.attempt, effort: budget.spent }
 }
 
-fn Layout.new(job: Job, take pieces: List<Piece>) -> Layout {
-  attempt = Attempt(job, division.rows_of(job, pieces))
+fn Layout.new(job: Job, take pieces: List<Piece>, edit budget: Budget) -> Layout {
+  attempt = Attempt(job, division.rows_of(job, pieces), edit budget.spent)
   Layout { pieces, attempt }
 }
 
 // One change may make room for another, so the stages are repeated until they win nothing.
-fn refine(job: Job, start: Layout) -> Layout {
+fn refine(job: Job, start: Layout, edit budget: Budget) -> Layout {
   var best = start
   loop {
     seconds = best.attempt.outcome.seconds
-    for stage in stages { best = give_back(job, best, Search(job, stage, best.pieces)) }
+    for stage in stages {
+      if budget.is_used_up() { return best }
+
+      // Finding the openings takes a cut.
+      if stage is :opening(_) { budget.spent += best.attempt.outcome.effort }
+      best = give_back(job, best, Search(job, stage, best.pieces), edit budget)
+    }
+
     if not (best.attempt.outcome.seconds < seconds) { return best }
   }
 }
 
-fn give_back(job: Job, start: Layout, take search: Search) -> Layout {
+fn give_back(job: Job, start: Layout, take search: Search, edit budget: Budget) -> Layout {
   var best = start
-  loop {
+  while not budget.is_used_up() {
     round = search.propose(job, best.pieces)
     if round.is_empty() { return best }
 
-    trial = Layout(job, with_offers(best.pieces, round))
+    trial = Layout(job, with_offers(best.pieces, round), edit budget)
     harmed = trial.harm_since(job, best)
     var harmless = List<Offer>()
     for offer in round {
@@ -54,17 +75,15 @@ fn give_back(job: Job, start: Layout, take search: Search) -> Layout {
 
     if harmless.is_empty() { continue }
 
+    faster = if harmless.size == round.size {
+      trial
+    } else {
+      Layout(job, with_offers(best.pieces, harmless), edit budget)
+    }
+
     // Any change shifts the instants at which all that follows is sampled. That can tip a distant
     // piece over the tolerance, and settling mends it.
-    next = settle(
-      job,
-      if harmless.size == round.size {
-        trial
-      } else {
-        Layout(job, with_offers(best.pieces, harmless))
-      },
-    )
-
+    next = settle(job, faster, edit budget) else break
     new_failures = next.harm_since(job, best)
     if new_failures.has(true) {
       // The other offers come again in the next round.
@@ -75,6 +94,8 @@ fn give_back(job: Job, start: Layout, take search: Search) -> Layout {
       if is_faster { best = next }
     }
   }
+
+  best
 }
 
 fn with_offers(pieces: [Piece], round: [Offer]) -> List<Piece> {
@@ -108,12 +129,14 @@ fn last_before_each(round: [Offer], harmed: [Bool]) -> List<Offer> {
   blamed
 }
 
-// Neighbors that come to the same feed are one piece, which is measured afresh.
-fn settle(job: Job, start: Layout) -> Layout {
+// Neighbors that come to the same feed are one piece, which is measured afresh. Returns none if
+// the budget runs out first.
+fn settle(job: Job, start: Layout, edit budget: Budget) -> Layout? {
   var layout = start
   while revision.slow_offenders(job, layout.attempt) is some(path) {
+    if budget.is_used_up() { return none }
     changes = List.filled_by(path.size, i => Piece { ..layout.pieces[i], feed: path[i].feed })
-    layout = Layout(job, with_changes(layout.pieces, changes))
+    layout = Layout(job, with_changes(layout.pieces, changes), edit budget)
   }
 
   layout

@@ -60,3 +60,17 @@ test "the circle passes in under 10 s, and is only slow at its three reversals" 
   expect after.outcome.seconds < 10.0 and after.outcome.errors.all(error => error <= 0.02)
   expect after.path.map(row => row.feed < 9000) == [false, true, false, true, false, true, false]
 }
+
+test "a search that's out of time stops with what it has won" {
+  set_time_limit(120s)
+
+  // Whole segments reach this minimum feed at once, so the run without zones is only a few cuts.
+  text = corner_job
+    .replace("=50 y=0", "=5000 y=0")
+    .replace("=50 y=50", "=5000 y=5000")
+    .replace("min_feed=600", "min_feed=3000")
+  whole = revised(text)
+  zoned = revised(text.replace("goal", "goal zone=0.1"))
+  expect effort_factor * whole.effort <= zoned.effort < 4.5 * whole.effort
+  expect zoned.after.outcome.seconds < 1.01 * zoned.before.outcome.seconds
+}
