@@ -27,6 +27,10 @@ pub fn Piece.steps(self) -> Int { @until - @from }
 
 pub fn Piece.is_slowed(self, job: Job) -> Bool { @feed < job.path[@segment].feed }
 
+pub fn Piece.as_programmed(self, job: Job) -> Piece {
+  Piece { ..self, feed: job.path[@segment].feed }
+}
+
 // Returns the index of the piece that holds the first step of `run`.
 pub fn index_at(pieces: [Piece], run: Piece) -> Int {
   pieces.partition_point(piece => (piece.segment, piece.until) <= (run.segment, run.from))

@@ -1,150 +1,185 @@
 // Proposes steps of slowed pieces that might take a higher feed. It decides nothing, since the
 // zones module tries each offer.
-import ./division { Piece, index_at, with_changes }
+import ./division { Piece, index_at, rows_of, with_changes }
 import ./job { Feed, Job }
 import ./motion
 import ./simulation
 
-// What an offer has to save, in seconds, unless it also saves a row.
-const min_seconds_saved = 0.002
+// An offer that adds two rows, or isn't of the programmed feed, has to save at least this many
+// seconds. Otherwise a slow stretch would crumble into rows for next to nothing.
+const min_seconds_for_rows = 0.02
 
 // An offer's effect is followed for at most this many pieces on either side.
 const max_neighbors = 8
 
-// A search for how many steps to give starts small, and grows by this factor until one is refused.
+// Trimming and raising start small, and grow by this factor until an offer is refused.
 const growth = 8
 
-pub type Stage =
-  | opening(F64)    // a piece's calm parts get this share of the way back to its programmed feed
-  | restoring       // all of a piece gets its programmed feed
-  | trimming_start  // its first steps get the feed before them, or else the programmed one
-  | trimming_end    // and likewise its last steps
+// Raising goes by powers of this.
+const notch = 1.02
 
-// The search for how many of the target's steps can take its feed. `next` is the amount to try,
-// which is above `works` until the search is over, and below `refused`.
-data Bracket { target: Piece, works: Int, next: Int, refused: Int }
+const split_parts = 8
+
+// What's offered to each slowed piece.
+pub type Stage =
+  | opening(F64)  // its calm parts get this share of the way back to the programmed feed
+  | restoring     // all of it gets the programmed feed
+  | trimming      // the steps at either end get the feed beside them, or else the programmed one
+  | splitting     // each of a few equal parts gets the programmed feed
+  | raising       // all of it gets a higher feed, short of the programmed one
+
+// What a bracket's numbers count: the target's steps that get its feed, or notches above that feed.
+type Measure = first_steps | middle_steps | last_steps | notches
+
+// One search. `next` is the amount to try, and once it's no more than `works`, the search is over.
+data Bracket { target: Piece, measure: Measure, works: Int, next: Int, refused: Int }
 
 // The pieces `near_from..near_until` are those that the change may put out of tolerance.
 pub data Offer { bracket: Int, change: Piece, near_from: Int, near_until: Int }
 
-pub type Search { stage: Stage, brackets: List<Bracket> }
+// An offer has to save `min_seconds`, unless it also saves a row.
+pub type Search { min_seconds: F64, brackets: List<Bracket> }
 
-pub fn Search.new(job: Job, stage: Stage, pieces: [Piece]) -> Search {
-  if stage is :opening(share) {
-    return Search { stage, brackets: openings(job, pieces, share) }
-  }
-
+pub fn Search.new(
+  job: Job,
+  stage: Stage,
+  min_seconds: F64,
+  pieces: [Piece],
+  failures: Set<Int>,
+) -> Search {
+  calm = if stage is :opening(share) { calm_runs(job, pieces, share) } else { [] }
   var brackets = List<Bracket>()
   for index, piece in pieces {
-    programmed = Piece { ..piece, feed: job.path[piece.segment].feed }
-    if piece.feed == programmed.feed { continue }
-    match stage {
-      :opening(_) => {}
-      :restoring => brackets.push(all_or_nothing(programmed))
-      :trimming_start => brackets.push(trim(piece, pieces.get(index - 1), programmed))
-      :trimming_end => brackets.push(trim(piece, pieces.get(index + 1), programmed))
-    }
+    if not piece.is_slowed(job) { continue }
+    programmed = piece.as_programmed(job)
+    brackets.append(match stage {
+      :opening(_) => calm[index].map(run => Bracket { ..all_or_nothing(run), works: 0 })
+      :restoring => [all_or_nothing(programmed)]
+      :trimming => [
+        trim(programmed, :first_steps, faster_neighbor(pieces, index, -1)),
+        trim(programmed, :last_steps, faster_neighbor(pieces, index, 1)),
+      ]
+      :splitting => parts_of(programmed).map(part => all_or_nothing(part))
+      :raising => if failures.has(index) { [] } else { [raise(piece, programmed.feed)] }
+    })
   }
 
-  Search { stage, brackets }
+  Search { min_seconds, brackets }
 }
 
-// Cuts the path with the slowed pieces at higher feeds, to see where on them the tool strays.
-fn openings(job: Job, pieces: [Piece], share: F64) -> List<Bracket> {
-  raised = pieces.map(piece => {
-    if piece.steps() < 3 {
-      piece
-    } else {
-      Piece { ..piece, feed: part_way_back(job, piece, share) }
-    }
-  })
+// Cuts the path with the slowed pieces at higher feeds. Returns, for each of them, the runs of
+// steps on which the tool didn't stray, at that feed.
+fn calm_runs(job: Job, pieces: [Piece], share: F64) -> List<List<Piece>> {
+  raised =
+    pieces.map(piece => if piece.steps() < 3 { piece } else { part_way_back(job, piece, share) })
+  var runs = pieces.map(_ => List<Piece>())
+  if raised == pieces { return runs }
 
-  if raised == pieces { return [] }
-  var brackets = List<Bracket>()
-  for index, spans in simulation.calm_spans(
-    job.machine,
-    division.rows_of(job, raised),
-    job.tolerance,
-  ) {
+  for index, spans in simulation.calm_spans(job.machine, rows_of(job, raised), job.tolerance) {
     piece = pieces[index]
-    if raised[index] == piece { continue }
 
-    // The tool has to be slow for a while before it has lost the lag of the higher feed.
+    // The tool has to be slow for a while before it has lost the lag of a higher feed. Corners get
+    // this margin too, since one that's cut short may not show as a stray.
     margin = simulation.lag_seconds(job.machine) / seconds_at_feed(job, piece)
     for span in spans {
-      from = piece.from + whole_steps(((span.from + margin) * F64(piece.steps())).ceil())
-      until = piece.from + whole_steps(((span.until - margin) * F64(piece.steps())).floor())
-      if from < until {
-        target = Piece { ..raised[index], from, until }
-        brackets.push(Bracket { ..all_or_nothing(target), works: 0 })
-      }
+      var from = piece.from + whole(((span.from + margin) * F64(piece.steps())).ceil())
+      var until = piece.from + whole(((span.until - margin) * F64(piece.steps())).floor())
+      if span.from < margin and faster_neighbor(pieces, index, -1) is not none { from = piece.from }
+      if span.until == 1.0 and faster_neighbor(pieces, index, 1) is not none { until = piece.until }
+      if from < until { runs[index].push(Piece { ..raised[index], from, until }) }
     }
   }
 
-  brackets
+  runs
 }
 
-fn whole_steps(steps: F64) -> Int { steps.to_int() else panic("a piece's steps can be counted") }
+fn whole(count: F64) -> Int {
+  count.to_int() else panic("steps, feeds and notches are finite")
+}
 
 // The way from a piece's feed back to the programmed one is measured by ratio.
-fn part_way_back(job: Job, piece: Piece, share: F64) -> Feed {
-  programmed = job.path[piece.segment].feed
-  feed = F64(piece.feed) * (F64(programmed) / F64(piece.feed)).pow(share)
-  feed.round().to_int_clamped(piece.feed, programmed)
+fn part_way_back(job: Job, piece: Piece, share: F64) -> Piece {
+  ratio = F64(job.path[piece.segment].feed) / F64(piece.feed)
+  Piece { ..piece, feed: whole((F64(piece.feed) * ratio.pow(share)).round()) }
+}
+
+// Returns the feed of the piece on one side, if that's higher and on the same segment.
+fn faster_neighbor(pieces: [Piece], index: Int, side: Int) -> Feed? {
+  other = try pieces.get(index + side)
+  if other.segment != pieces[index].segment or other.feed < pieces[index].feed { return none }
+  other.feed
+}
+
+fn parts_of(piece: Piece) -> List<Piece> {
+  count = min(split_parts, piece.steps())
+  if count == 1 { return [] }
+  List.filled_by(count, part => {
+    from = piece.from + piece.steps() * part / count
+    Piece { ..piece, from, until: piece.from + piece.steps() * (part + 1) / count }
+  })
 }
 
 fn all_or_nothing(target: Piece) -> Bracket {
-  Bracket { target, works: target.steps() - 1, next: target.steps(), refused: target.steps() + 1 }
+  steps = target.steps()
+  Bracket { target, measure: :middle_steps, works: steps - 1, next: steps, refused: steps + 1 }
 }
 
-fn trim(piece: Piece, neighbor: Piece?, programmed: Piece) -> Bracket {
-  if neighbor is some(other) and other.segment == piece.segment and other.feed > piece.feed {
-    target = Piece { ..piece, feed: other.feed }
-    return Bracket { target, works: 0, next: 1, refused: piece.steps() + 1 }
-  }
-
-  Bracket { target: programmed, works: 0, next: min(1, piece.steps() - 1), refused: piece.steps() }
+fn up_to(limit: Int, measure: Measure, target: Piece) -> Bracket {
+  Bracket { target, measure, works: 0, next: min(1, limit), refused: limit + 1 }
 }
 
-fn Bracket.change(self, stage: Stage) -> Piece {
-  match stage {
-    :opening(_) => {
-      from = @target.from + (@target.steps() - @next) / 2
+// Giving all of the steps their programmed feed is left to restoring.
+fn trim(programmed: Piece, measure: Measure, neighbor: Feed?) -> Bracket {
+  feed = neighbor else programmed.feed
+  limit = if feed == programmed.feed { programmed.steps() - 1 } else { programmed.steps() }
+  up_to(limit, measure, Piece { ..programmed, feed })
+}
+
+fn raise(piece: Piece, programmed: Feed) -> Bracket {
+  up_to(whole((F64(programmed) / F64(piece.feed)).ln() / notch.ln()), :notches, piece)
+}
+
+fn Bracket.change(self) -> Piece {
+  spare = @target.steps() - @next
+  match @measure {
+    :first_steps => Piece { ..@target, until: @target.until - spare }
+    :last_steps => Piece { ..@target, from: @target.from + spare }
+    :middle_steps => {
+      from = @target.from + spare / 2
       Piece { ..@target, from, until: from + @next }
     }
-    :restoring => @target
-    :trimming_start => Piece { ..@target, until: @target.from + @next }
-    :trimming_end => Piece { ..@target, from: @target.until - @next }
+    :notches => Piece { ..@target, feed: whole(F64(@target.feed) * notch.pow(F64(@next))) }
   }
 }
 
 // Takes the verdict on an offer, and moves its search on.
-pub fn Search.learn(edit self, offer: Offer, is_taken: Bool) {
+pub fn Search.learn(edit self, offer: Offer, is_harmless: Bool) {
   edit bracket = @brackets[offer.bracket]
-  if is_taken { bracket.works = bracket.next } else { bracket.refused = bracket.next }
+  if is_harmless { bracket.works = bracket.next } else { bracket.refused = bracket.next }
   halfway = (bracket.works + bracket.refused) / 2
-  bracket.next = match @stage {
-    :opening(_) | :restoring => if is_taken { bracket.works } else { halfway }
-    :trimming_start | :trimming_end => min(growth * bracket.works, halfway)
+  bracket.next = match bracket.measure {
+    // Once a middle works, trimming widens it one side at a time.
+    :middle_steps => if is_harmless { bracket.works } else { halfway }
+    :first_steps | :last_steps | :notches => min(growth * bracket.works, halfway)
   }
 }
 
 // Returns the next round in path order, or nothing when the search is over. No piece is near two of
-// its offers. Of two neighbors, the one that slows the cut more goes first.
+// its offers. Of two neighbors, the one that takes longer to cut goes first.
 pub fn Search.propose(edit self, job: Job, pieces: [Piece]) -> List<Offer> {
   var open = List<(Int, F64)>()
   for index, bracket in @brackets {
     if bracket.next > bracket.works {
-      open.push((index, seconds_at_feed(job, pieces[index_at(pieces, bracket.target)])))
+      open.push((index, seconds_at_feed(job, pieces[index_at(pieces, bracket.change())])))
     }
   }
 
   var round = List<Offer>(), is_near = List.filled(pieces.size, false)
   for (index, _) in open.sorted_by(((_, seconds)) => -seconds) {
     while @brackets[index].next > @brackets[index].works {
-      offer = offer_of(job, pieces, index, @brackets[index].change(@stage))
+      offer = offer_of(job, pieces, index, @brackets[index].change())
       if is_near[offer.near_from..offer.near_until].has(true) { break }
-      if offer.is_worthwhile(job, pieces) {
+      if offer.is_worthwhile(job, pieces, @min_seconds) {
         for near in offer.near_from..offer.near_until { is_near[near] = true }
         round.push(offer)
         break
@@ -167,20 +202,22 @@ fn offer_of(job: Job, pieces: [Piece], bracket: Int, change: Piece) -> Offer {
   reach = F64(change.feed) / 60.0 / job.machine.acceleration + simulation.lag_seconds(job.machine)
   first = index_at(pieces, change)
   last = index_at(pieces, Piece { ..change, from: change.until - 1 })
+  ahead = seconds_at_feed(job, Piece { ..pieces[first], until: change.from })
+  behind = seconds_at_feed(job, Piece { ..pieces[last], from: change.until })
   Offer {
     bracket,
     change,
-    near_from: furthest_within(job, pieces, first, -1, reach),
-    near_until: furthest_within(job, pieces, last, 1, reach) + 1,
+    near_from: furthest_within(job, pieces, first, -1, reach - ahead),
+    near_until: furthest_within(job, pieces, last, 1, reach - behind) + 1,
   }
 }
 
-fn furthest_within(job: Job, pieces: [Piece], start: Int, direction: Int, reach: F64) -> Int {
+fn furthest_within(job: Job, pieces: [Piece], start: Int, side: Int, reach: F64) -> Int {
   var index = start, seconds = 0.0
   while seconds < reach
       and (index - start).abs() < max_neighbors
-      and pieces.get(index + direction) is some(next) {
-    index += direction
+      and pieces.get(index + side) is some(next) {
+    index += side
     seconds += seconds_at_feed(job, next)
   }
 
@@ -188,14 +225,16 @@ fn furthest_within(job: Job, pieces: [Piece], start: Int, direction: Int, reach:
 }
 
 // Only a plan can tell, since a few steps may be too short to reach a higher feed.
-fn Offer.is_worthwhile(self, job: Job, pieces: [Piece]) -> Bool {
+fn Offer.is_worthwhile(self, job: Job, pieces: [Piece], min_seconds: F64) -> Bool {
   near = pieces[@near_from..@near_until]
   changed = with_changes(near, [@change])
   saved = planned_seconds(job, near) - planned_seconds(job, changed)
-  saved > (if changed.size < near.size { 0.0 } else { min_seconds_saved })
+  if changed.size < near.size { return saved > 0.0 }
+  is_plain = not @change.is_slowed(job) and changed.size <= near.size + 1
+  saved > min_seconds and (is_plain or saved > min_seconds_for_rows)
 }
 
 fn planned_seconds(job: Job, pieces: [Piece]) -> F64 {
-  moves = motion.plan(job.machine, division.rows_of(job, pieces))
+  moves = motion.plan(job.machine, rows_of(job, pieces))
   moves[moves.size - 1].ends_at
 }

@@ -54,24 +54,25 @@ fn effort_of(machine: Machine, moves: [Move], seconds: F64) -> F64 {
 // A part of a segment, as fractions of its length.
 pub data Span { from: F64, until: F64 }
 
-// Returns, for each segment, the parts that are well clear of any stray beyond the tolerance. Its
-// ends never are, since a corner that's cut short may not show as a stray.
+// Returns, for each segment, the parts that are well clear of any stray beyond the tolerance.
 pub fn calm_spans(machine: Machine, path: [Segment], tolerance: Millimeters) -> List<List<Span>> {
   moves = motion.plan(machine, path)
   limit = (F64(tolerance.units) + 0.5) / 10_000.0
   margin = calm_margin * response_seconds(machine)
-  var spans = moves.map(_ => List<Span>()), current = 0, calm_since = 0.0
+  var spans = moves.map(_ => List<Span>()), current = 0, calm_from = 0.0
   _ = run(machine, moves, (time, stray) => {
     while moves.get(current) is some(move) and (stray >= limit or move.ends_at < time) {
-      (from, until) = (calm_since + margin, time - margin)
+      from = max(calm_from, move.starts_at)
+      until = if stray >= limit { min(time - margin, move.ends_at) } else { move.ends_at }
       if from < until {
         spans[current].push(Span { from: move.fraction_at(from), until: move.fraction_at(until) })
       }
 
-      calm_since = time
       if time <= move.ends_at { break }
       current += 1
     }
+
+    if stray >= limit { calm_from = time + margin }
   })
 
   spans

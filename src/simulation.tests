@@ -292,12 +292,12 @@ test "no error hides behind a cut that runs alongside" {
   expect_no_hidden_error(path, :ideal, each(Drive.all))
 }
 
-test "an arc is calm except near its ends, and where an axis reverses" {
+test "an arc is calm except where an axis reverses" {
   smooth = Axis { ..ideal_axis, feedforward: 1.0, integral_gain: 1e6 }
   machine = Machine { ..ideal_machine, x: Axis { ..smooth, friction: 100.0 }, y: smooth }
   path = path_of(["line x=10 y=0 feed=3000", "arc center_x=10 center_y=40 degrees=180 feed=3000"])
   [[_], [rising, falling]] = calm_spans(machine, path, 0.02) else panic("X reverses once")
-  expect 0.0 < rising.from < 0.05 and 0.45 < rising.until < 0.5
-  expect 0.5 < falling.from < 0.6 and 0.95 < falling.until < 1.0
+  expect rising.from == 0.0 and 0.45 < rising.until < 0.5
+  expect 0.5 < falling.from < 0.6 and falling.until == 1.0
   expect calm_spans(machine, path, 1.0).map(spans => spans.size) == [1, 1]
 }

@@ -10,16 +10,29 @@ data Layout { pieces: List<Piece>, attempt: Attempt }
 
 // A run may take five times as long as without zones. The search stops once it has taken this many,
 // which leaves room for its last cuts and for effort being an estimate.
-const effort_factor = 3.5
+const effort_factor = 3.8
 
-// It may always spend this much, about a twentieth of a second, so a small job isn't cut short.
-const free_effort = 300.0
+// It may always spend this much, about a tenth of a second, so a small job isn't cut short.
+const free_effort = 600.0
 
 data Budget { spent: F64, limit: F64 }
 
 fn Budget.is_used_up(self) -> Bool { @spent >= @limit }
 
-const stages: List<Stage> = [:opening(1.0), :restoring, :trimming_start, :trimming_end]
+// The stages of one pass, and what an offer has to save in it, in seconds.
+data Pass { stages: List<Stage>, min_seconds: F64 }
+
+// The largest gains come first, in case time runs out.
+const first_passes: List<Pass> = [
+  Pass { stages: [:opening(1.0)], min_seconds: 0.02 },
+  Pass {
+    stages: [:opening(0.5), :opening(0.2), :restoring, :trimming, :raising],
+    min_seconds: 0.1,
+  },
+  Pass { stages: [:restoring, :trimming], min_seconds: 0.02 },
+]
+
+const last_pass = Pass { stages: [:restoring, :trimming, :splitting, :raising], min_seconds: 0.002 }
 
 pub fn revise(job: Job) -> Revision {
   whole = revision.revise(job)
@@ -29,7 +42,7 @@ pub fn revise(job: Job) -> Revision {
   limit = max(effort_factor * whole.effort, whole.effort + free_effort)
   var budget = Budget { spent: whole.effort, limit }
   best = refine(job, Layout { pieces, attempt: whole.after }, edit budget)
-  programmed = best.pieces.map(piece => Piece { ..piece, feed: job.path[piece.segment].feed })
+  programmed = best.pieces.map(piece => piece.as_programmed(job))
   before = Layout(job, programmed, edit budget).attempt
   Revision { before, after: best.attempt, effort: budget.spent }
 }
@@ -39,24 +52,32 @@ fn Layout.new(job: Job, take pieces: List<Piece>, edit budget: Budget) -> Layout
   Layout { pieces, attempt }
 }
 
-// One change may make room for another, so the stages are repeated until they win nothing.
+// One change may make room for another, so the last pass is repeated until it wins nothing.
 fn refine(job: Job, start: Layout, edit budget: Budget) -> Layout {
   var best = start
+  for pass in first_passes { best = run_pass(job, best, pass, edit budget) }
   loop {
     seconds = best.attempt.outcome.seconds
-    for stage in stages {
-      if budget.is_used_up() { return best }
-
-      // Finding the openings takes a cut.
-      if stage is :opening(_) { budget.spent += best.attempt.outcome.effort }
-      best = give_back(job, best, Search(job, stage, best.pieces), edit budget)
-    }
-
+    best = run_pass(job, best, last_pass, edit budget)
     if not (best.attempt.outcome.seconds < seconds) { return best }
   }
 }
 
-fn give_back(job: Job, start: Layout, take search: Search, edit budget: Budget) -> Layout {
+fn run_pass(job: Job, take start: Layout, pass: Pass, edit budget: Budget) -> Layout {
+  var best = start
+  for stage in pass.stages {
+    if budget.is_used_up() { break }
+
+    // Finding the openings takes a cut.
+    if stage is :opening(_) { budget.spent += best.attempt.outcome.effort }
+    search = Search(job, stage, pass.min_seconds, best.pieces, Set.of(best.attempt.offenders(job)))
+    best = give_back(job, best, search, edit budget)
+  }
+
+  best
+}
+
+fn give_back(job: Job, take start: Layout, take search: Search, edit budget: Budget) -> Layout {
   var best = start
   while not budget.is_used_up() {
     round = search.propose(job, best.pieces)
@@ -89,9 +110,9 @@ fn give_back(job: Job, start: Layout, take search: Search, edit budget: Budget) 
       // The other offers come again in the next round.
       for offer in last_before_each(harmless, new_failures) { search.learn(offer, false) }
     } else {
-      is_faster = next.attempt.outcome.seconds < best.attempt.outcome.seconds
-      for offer in harmless { search.learn(offer, is_faster) }
-      if is_faster { best = next }
+      // If settling cost more than the offers saved, larger ones may yet pay for it.
+      for offer in harmless { search.learn(offer, true) }
+      if next.attempt.outcome.seconds < best.attempt.outcome.seconds { best = next }
     }
   }
 

@@ -74,3 +74,30 @@ test "a search that's out of time stops with what it has won" {
   expect effort_factor * whole.effort <= zoned.effort < 4.5 * whole.effort
   expect zoned.after.outcome.seconds < 1.01 * zoned.before.outcome.seconds
 }
+
+test "a side that's too fast all along is slowed less than its corner" {
+  // The mismatched gains put the tool beside a diagonal by feed / 24,000, so 2,400 would do there.
+  diagonals = """
+    goal tolerance=0.1 min_feed=100 zone=1
+    planner acceleration=1000
+    x_axis mass=10 position_gain=50 velocity_gain=20000 friction=0 backlash=0
+    y_axis mass=10 position_gain=40 velocity_gain=20000 friction=0 backlash=0
+    start x=0 y=0
+    line x=60 y=60 feed=6000
+    line x=0 y=0 feed=6000
+    """
+  after = revised(diagonals).after
+  expect after.outcome.errors.all(error => error <= 0.1)
+  for row in after.path {
+    if row.shape.length() > 10.0 { expect 2300 < row.feed <= 2401 }
+  }
+
+  expect after.path.any(row => row.feed < 1500)
+}
+
+test "a step between two reversals gets its feed back, however few steps there are" {
+  set_time_limit(120s)
+  after = circle_with(104.0)
+  expect after.outcome.errors.all(error => error <= 0.02)
+  expect after.path.map(row => row.feed < 9000) == [false, true, false, true, false, true, false]
+}

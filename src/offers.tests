@@ -1,0 +1,64 @@
+import ./samples { ideal_machine, path_of }
+
+// Makes a job of lines that end at these x, in steps of 1 mm.
+fn job_of(ends: [Int]) -> Job {
+  path = path_of([ends.map(x => "line x={x} y=0 feed=6000").join("\n")])
+  Job { machine: ideal_machine, tolerance: 0.05, min_feed: 100, zone: 1.0, path }
+}
+
+fn all_at(job: Job, feed: Feed) -> List<Piece> {
+  division.undivided(job, job.path).map(piece => Piece { ..piece, feed })
+}
+
+// Runs a stage to its end, and returns the pieces once each harmless offer has been taken.
+fn searched(job: Job, start: [Piece], stage: Stage, is_harmless: fn(Piece) -> Bool) -> List<Piece> {
+  var pieces = copy start, search = Search(job, stage, 0.002, start, Set())
+  for _ in 0..100 {
+    round = search.propose(job, pieces)
+    if round.is_empty() { return pieces }
+    for offer in round {
+      search.learn(offer, is_harmless(offer.change))
+      if is_harmless(offer.change) { pieces = with_changes(pieces, [offer.change]) }
+    }
+  }
+
+  panic("the search ends")
+}
+
+test "trimming leaves just the steps that need to be slow" {
+  job = job_of([1000])
+  (from, until) = each((0, 1), (1, 999), (437, 440), (990, 1000))
+  pieces = searched(job, all_at(job, 600), :trimming, change => {
+    change.until <= from or change.from >= until
+  })
+
+  expect pieces.filter(piece => piece.feed < 6000) == [Piece { segment: 0, from, until, feed: 600 }]
+}
+
+test "raising ends within a notch of the highest feed that works" {
+  job = job_of([1000])
+  limit = each(600, 700, 2500, 5999)
+  [piece] = searched(job, all_at(job, 600), :raising, change => change.feed <= limit)
+    else panic("raising divides nothing")
+  expect limit * 98 / 100 <= piece.feed <= limit
+}
+
+test "a failure isn't raised, since it stays at the minimum feed" {
+  job = job_of([1000])
+  var search = Search(job, :raising, 0.002, all_at(job, 100), Set.of([0]))
+  expect search.propose(job, all_at(job, 100)).is_empty()
+}
+
+test "steps that are too short to reach a higher feed aren't offered it" {
+  // From rest, 1 mm reaches only 2,683 mm/min.
+  job = job_of([2])
+  expect searched(job, all_at(job, 2700), :trimming, _ => true) == all_at(job, 2700)
+}
+
+test "no piece is near two offers of a round, and the longest goes first" {
+  job = job_of([10, 110, 120, 130, 140, 150])
+  var search = Search(job, :restoring, 0.002, all_at(job, 600), Set())
+  round = search.propose(job, all_at(job, 600))
+  expect round.map(offer => (offer.near_from, offer.change.segment, offer.near_until))
+    == [(0, 1, 3), (3, 4, 6)]
+}
