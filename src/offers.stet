@@ -34,25 +34,39 @@ type Measure = first_steps | middle_steps | last_steps | notches
 // One search. `next` is the amount to try, and once it's no more than `works`, the search is over.
 data Bracket { target: Piece, measure: Measure, works: Int, next: Int, refused: Int }
 
-// The pieces `near_from..near_until` are those that the change may put out of tolerance.
-pub data Offer { bracket: Int, change: Piece, near_from: Int, near_until: Int }
+// The pieces `near_from..near_until` are those that the change may put out of tolerance, and
+// `changed` is what they become.
+pub data Offer {
+  bracket: Int,
+  change: Piece,
+  near_from: Int,
+  near_until: Int,
+  changed: List<Piece>,
+}
 
-// An offer has to save `min_seconds`, unless it also saves a row.
-pub type Search { min_seconds: F64, brackets: List<Bracket> }
+pub type Search {
+  min_seconds: F64 = 0.0,  // what an offer has to save, unless it also saves a row
+  brackets: List<Bracket> = [],
+  harmful: Set<List<Piece>> = Set(),  // what any stage has refused, so that it isn't cut again
+}
 
-pub fn Search.new(
+pub fn Search.new() -> Search { Search {} }
+
+pub fn Search.begin(
+  edit self,
   job: Job,
   stage: Stage,
   min_seconds: F64,
   pieces: [Piece],
   failures: Set<Int>,
-) -> Search {
+) {
   calm = if stage is :opening(share) { calm_runs(job, pieces, share) } else { [] }
-  var brackets = List<Bracket>()
+  @min_seconds = min_seconds
+  @brackets.clear()
   for index, piece in pieces {
     if not piece.is_slowed(job) { continue }
     programmed = piece.as_programmed(job)
-    brackets.append(match stage {
+    @brackets.append(match stage {
       :opening(_) => calm[index].map(run => Bracket { ..all_or_nothing(run), works: 0 })
       :restoring => [all_or_nothing(programmed)]
       :trimming => [
@@ -63,8 +77,6 @@ pub fn Search.new(
       :raising => if failures.has(index) { [] } else { [raise(piece, programmed.feed)] }
     })
   }
-
-  Search { min_seconds, brackets }
 }
 
 // Cuts the path with the slowed pieces at higher feeds. Returns, for each of them, the runs of
@@ -154,6 +166,7 @@ fn Bracket.change(self) -> Piece {
 
 // Takes the verdict on an offer, and moves its search on.
 pub fn Search.learn(edit self, offer: Offer, is_harmless: Bool) {
+  if not is_harmless { @harmful.add(offer.changed) }
   edit bracket = @brackets[offer.bracket]
   if is_harmless { bracket.works = bracket.next } else { bracket.refused = bracket.next }
   halfway = (bracket.works + bracket.refused) / 2
@@ -179,14 +192,16 @@ pub fn Search.propose(edit self, job: Job, pieces: [Piece]) -> List<Offer> {
     while @brackets[index].next > @brackets[index].works {
       offer = offer_of(job, pieces, index, @brackets[index].change())
       if is_near[offer.near_from..offer.near_until].has(true) { break }
-      if offer.is_worthwhile(job, pieces, @min_seconds) {
+      if @harmful.has(offer.changed) {
+        @learn(offer, false)
+      } else if not offer.is_worthwhile(job, pieces, @min_seconds) {
+        // It's too small to be worth a cut, but a larger one may be.
+        @learn(offer, true)
+      } else {
         for near in offer.near_from..offer.near_until { is_near[near] = true }
         round.push(offer)
         break
       }
-
-      // It's too small to be worth a cut, but a larger one may be.
-      @learn(offer, true)
     }
   }
 
@@ -204,12 +219,10 @@ fn offer_of(job: Job, pieces: [Piece], bracket: Int, change: Piece) -> Offer {
   last = index_at(pieces, Piece { ..change, from: change.until - 1 })
   ahead = seconds_at_feed(job, Piece { ..pieces[first], until: change.from })
   behind = seconds_at_feed(job, Piece { ..pieces[last], from: change.until })
-  Offer {
-    bracket,
-    change,
-    near_from: furthest_within(job, pieces, first, -1, reach - ahead),
-    near_until: furthest_within(job, pieces, last, 1, reach - behind) + 1,
-  }
+  near_from = furthest_within(job, pieces, first, -1, reach - ahead)
+  near_until = furthest_within(job, pieces, last, 1, reach - behind) + 1
+  changed = with_changes(pieces[near_from..near_until], [change])
+  Offer { bracket, change, near_from, near_until, changed }
 }
 
 fn furthest_within(job: Job, pieces: [Piece], start: Int, side: Int, reach: F64) -> Int {
@@ -227,10 +240,9 @@ fn furthest_within(job: Job, pieces: [Piece], start: Int, side: Int, reach: F64)
 // Only a plan can tell, since a few steps may be too short to reach a higher feed.
 fn Offer.is_worthwhile(self, job: Job, pieces: [Piece], min_seconds: F64) -> Bool {
   near = pieces[@near_from..@near_until]
-  changed = with_changes(near, [@change])
-  saved = planned_seconds(job, near) - planned_seconds(job, changed)
-  if changed.size < near.size { return saved > 0.0 }
-  is_plain = not @change.is_slowed(job) and changed.size <= near.size + 1
+  saved = planned_seconds(job, near) - planned_seconds(job, @changed)
+  if @changed.size < near.size { return saved > 0.0 }
+  is_plain = not @change.is_slowed(job) and @changed.size <= near.size + 1
   saved > min_seconds and (is_plain or saved > min_seconds_for_rows)
 }
 

@@ -12,7 +12,8 @@ fn all_at(job: Job, feed: Feed) -> List<Piece> {
 
 // Runs a stage to its end, and returns the pieces once each harmless offer has been taken.
 fn searched(job: Job, start: [Piece], stage: Stage, is_harmless: fn(Piece) -> Bool) -> List<Piece> {
-  var pieces = copy start, search = Search(job, stage, 0.002, start, Set())
+  var pieces = copy start, search = Search()
+  search.begin(job, stage, 0.002, start, Set())
   for _ in 0..100 {
     round = search.propose(job, pieces)
     if round.is_empty() { return pieces }
@@ -45,7 +46,8 @@ test "raising ends within a notch of the highest feed that works" {
 
 test "a failure isn't raised, since it stays at the minimum feed" {
   job = job_of([1000])
-  var search = Search(job, :raising, 0.002, all_at(job, 100), Set.of([0]))
+  var search = Search()
+  search.begin(job, :raising, 0.002, all_at(job, 100), Set.of([0]))
   expect search.propose(job, all_at(job, 100)).is_empty()
 }
 
@@ -57,8 +59,20 @@ test "steps that are too short to reach a higher feed aren't offered it" {
 
 test "no piece is near two offers of a round, and the longest goes first" {
   job = job_of([10, 110, 120, 130, 140, 150])
-  var search = Search(job, :restoring, 0.002, all_at(job, 600), Set())
+  var search = Search()
+  search.begin(job, :restoring, 0.002, all_at(job, 600), Set())
   round = search.propose(job, all_at(job, 600))
   expect round.map(offer => (offer.near_from, offer.change.segment, offer.near_until))
     == [(0, 1, 3), (3, 4, 6)]
+}
+
+test "what one stage has refused isn't offered by the next" {
+  job = job_of([20])
+  pieces = all_at(job, 600)
+  var search = Search()
+  search.begin(job, :restoring, 0.002, pieces, Set())
+  [offer] = search.propose(job, pieces) else panic("there's one piece to restore")
+  search.learn(offer, false)
+  search.begin(job, :restoring, 0.002, pieces, Set())
+  expect search.propose(job, pieces).is_empty()
 }

@@ -54,30 +54,36 @@ fn Layout.new(job: Job, take pieces: List<Piece>, edit budget: Budget) -> Layout
 
 // One change may make room for another, so the last pass is repeated until it wins nothing.
 fn refine(job: Job, start: Layout, edit budget: Budget) -> Layout {
-  var best = start
-  for pass in first_passes { best = run_pass(job, best, pass, edit budget) }
+  var best = start, search = Search()
+  for pass in first_passes { best = run_pass(job, best, pass, edit search, edit budget) }
   loop {
     seconds = best.attempt.outcome.seconds
-    best = run_pass(job, best, last_pass, edit budget)
+    best = run_pass(job, best, last_pass, edit search, edit budget)
     if not (best.attempt.outcome.seconds < seconds) { return best }
   }
 }
 
-fn run_pass(job: Job, take start: Layout, pass: Pass, edit budget: Budget) -> Layout {
+fn run_pass(
+  job: Job,
+  take start: Layout,
+  pass: Pass,
+  edit search: Search,
+  edit budget: Budget,
+) -> Layout {
   var best = start
   for stage in pass.stages {
     if budget.is_used_up() { break }
 
     // Finding the openings takes a cut.
     if stage is :opening(_) { budget.spent += best.attempt.outcome.effort }
-    search = Search(job, stage, pass.min_seconds, best.pieces, Set.of(best.attempt.offenders(job)))
-    best = give_back(job, best, search, edit budget)
+    search.begin(job, stage, pass.min_seconds, best.pieces, Set.of(best.attempt.offenders(job)))
+    best = give_back(job, best, edit search, edit budget)
   }
 
   best
 }
 
-fn give_back(job: Job, take start: Layout, take search: Search, edit budget: Budget) -> Layout {
+fn give_back(job: Job, take start: Layout, edit search: Search, edit budget: Budget) -> Layout {
   var best = start
   while not budget.is_used_up() {
     round = search.propose(job, best.pieces)
