@@ -49,8 +49,9 @@ pub fn Piece.as_segment(self, job: Job) -> Segment {
   Segment { line_number, shape: part, feed: @feed }
 }
 
-// Gives each change's steps its feed. The changes are in path order, and don't overlap.
-pub fn with_changes(pieces: [Piece], changes: [Piece]) -> List<Piece> {
+// Raises each change's steps to its feed. Whatever that is, a feed only moves back toward the
+// programmed one. The changes are in path order, and don't overlap.
+pub fn with_raises(job: Job, pieces: [Piece], changes: [Piece]) -> List<Piece> {
   var changed = List<Piece>(), next = 0
   for piece in pieces {
     var from = piece.from
@@ -61,7 +62,8 @@ pub fn with_changes(pieces: [Piece], changes: [Piece]) -> List<Piece> {
       }
 
       run = first_run(Piece { ..piece, from }, changes.get(next))
-      add_merged(edit changed, run)
+      feed = run.feed.clamp(piece.feed, job.path[piece.segment].feed)
+      add_merged(edit changed, Piece { ..run, feed })
       from = run.until
     }
   }
@@ -75,6 +77,16 @@ fn first_run(rest: Piece, next: Piece?) -> Piece {
   if change.segment != rest.segment { return rest }
   if rest.from < change.from { return Piece { ..rest, until: min(rest.until, change.from) } }
   Piece { ..rest, until: min(rest.until, change.until), feed: change.feed }
+}
+
+// Gives each piece the feed of its row, and joins the neighbors that then have the same one.
+pub fn with_feeds(pieces: [Piece], rows: [Segment]) -> List<Piece> {
+  var changed = List<Piece>()
+  for i, piece in pieces {
+    add_merged(edit changed, Piece { ..piece, feed: rows[i].feed })
+  }
+
+  changed
 }
 
 fn add_merged(edit pieces: List<Piece>, next: Piece) {

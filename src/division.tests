@@ -21,22 +21,28 @@ test steps_in {
 }
 
 type Position = Int where 0 <= it < 5
-type SmallFeed = Int where 1 <= it <= 3
+type SmallFeed = Int where 1 <= it <= 4
 data Change { segment: Position, first: Position, last: Position, feed: SmallFeed }
 
-test "changes give the fewest pieces with those feeds" (batches: List<List<Change>>) {
+test "changes give the fewest pieces with those feeds" (batches: List<(List<Change>, SmallFeed)>) {
   lines = List.filled_by(5, i => "line x={5 * (i + 1)} y=0 feed=3")
   job = job_of(path_of([lines.join("\n")]), 1.0)
   var pieces = undivided(job, job.path), feeds = List.filled(25, 3)
-  for batch in batches {
+  for (batch, cap) in batches {
+    // Each round first lowers the feeds to a cap, and then raises some.
+    capped = rows_of(job, pieces).map(row => Segment { ..row, feed: min(row.feed, cap) })
+    pieces = with_feeds(pieces, capped)
+    feeds = feeds.map(feed => min(feed, cap))
     var changes = List<Piece>()
     for Change { segment, first, last, feed } in batch.sorted_by(one => (one.segment, one.first)) {
       if changes.any(other => other.segment == segment and other.until > first) { continue }
       changes.push(Piece { segment, from: first, until: max(first, last) + 1, feed })
-      for step in first..=max(first, last) { feeds[5 * segment + step] = feed }
+      for step in first..=max(first, last) {
+        feeds[5 * segment + step] = max(feeds[5 * segment + step], min(feed, 3))
+      }
     }
 
-    pieces = with_changes(pieces, changes)
+    pieces = with_raises(job, pieces, changes)
     var expected = List<(Int, Int, Int)>()
     for step, feed in feeds {
       if step % 5 == 0 or feed != feeds[step - 1] { expected.push((step, step, feed)) }

@@ -1,6 +1,6 @@
 // Proposes steps of slowed pieces that might take a higher feed. It decides nothing, since the
 // zones module tries each offer.
-import ./division { Piece, index_at, rows_of, with_changes }
+import ./division { Piece, index_at, rows_of, with_raises }
 import ./job { Feed, Job }
 import ./motion
 import ./simulation
@@ -221,7 +221,7 @@ fn offer_of(job: Job, pieces: [Piece], bracket: Int, change: Piece) -> Offer {
   behind = seconds_at_feed(job, Piece { ..pieces[last], from: change.until })
   near_from = furthest_within(job, pieces, first, -1, reach - ahead)
   near_until = furthest_within(job, pieces, last, 1, reach - behind) + 1
-  changed = with_changes(pieces[near_from..near_until], [change])
+  changed = with_raises(job, pieces[near_from..near_until], [change])
   Offer { bracket, change, near_from, near_until, changed }
 }
 

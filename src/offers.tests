@@ -19,7 +19,7 @@ fn searched(job: Job, start: [Piece], stage: Stage, is_harmless: fn(Piece) -> Bo
     if round.is_empty() { return pieces }
     for offer in round {
       search.learn(offer, is_harmless(offer.change))
-      if is_harmless(offer.change) { pieces = with_changes(pieces, [offer.change]) }
+      if is_harmless(offer.change) { pieces = with_raises(job, pieces, [offer.change]) }
     }
   }
 

@@ -1,6 +1,6 @@
 // Slows only the parts of segments that need it. It starts from the feeds for whole segments, and
 // keeps a change only if that saves time and adds no failure, so zones never cost anything.
-import ./division { Piece, index_at, with_changes }
+import ./division { Piece, index_at, with_raises }
 import ./job { Job }
 import ./offers { Offer, Search, Stage }
 import ./revision { Attempt, Revision }
@@ -89,7 +89,7 @@ fn give_back(job: Job, take start: Layout, edit search: Search, edit budget: Bud
     round = search.propose(job, best.pieces)
     if round.is_empty() { return best }
 
-    trial = Layout(job, with_offers(best.pieces, round), edit budget)
+    trial = Layout(job, with_offers(job, best.pieces, round), edit budget)
     harmed = trial.harm_since(job, best)
     var harmless = List<Offer>()
     for offer in round {
@@ -105,7 +105,7 @@ fn give_back(job: Job, take start: Layout, edit search: Search, edit budget: Bud
     faster = if harmless.size == round.size {
       trial
     } else {
-      Layout(job, with_offers(best.pieces, harmless), edit budget)
+      Layout(job, with_offers(job, best.pieces, harmless), edit budget)
     }
 
     // Any change shifts the instants at which all that follows is sampled. That can tip a distant
@@ -125,8 +125,8 @@ fn give_back(job: Job, take start: Layout, edit search: Search, edit budget: Bud
   best
 }
 
-fn with_offers(pieces: [Piece], round: [Offer]) -> List<Piece> {
-  with_changes(pieces, round.map(offer => offer.change))
+fn with_offers(job: Job, pieces: [Piece], round: [Offer]) -> List<Piece> {
+  with_raises(job, pieces, round.map(offer => offer.change))
 }
 
 // Returns, for each of the earlier pieces, whether one that begins in it is now out of tolerance. A
@@ -162,8 +162,7 @@ fn settle(job: Job, start: Layout, edit budget: Budget) -> Layout? {
   var layout = start
   while revision.slow_offenders(job, layout.attempt) is some(path) {
     if budget.is_used_up() { return none }
-    changes = List.filled_by(path.size, i => Piece { ..layout.pieces[i], feed: path[i].feed })
-    layout = Layout(job, with_changes(layout.pieces, changes), edit budget)
+    layout = Layout(job, division.with_feeds(layout.pieces, path), edit budget)
   }
 
   layout
