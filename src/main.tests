@@ -1,5 +1,8 @@
 // These tests run the real main on a simulated machine.
+import vectors { vec2 }
 import server/scenarios { CommandResult, run_command, start_command }
+import ./geometry { Shape }
+import ./revision
 import ./simulation
 
 const straight_job = """
@@ -397,6 +400,94 @@ test "what's printed for any job keeps the rules" (steps: Steps) with scenarios 
       expect ending == "Every segment is within 0.1000 mm." and run.exit_code == 0
     } else {
       expect ending == failures.join("\n") and run.exit_code == 1
+    }
+  })
+}
+
+// The rest of this file reads a zoned table back, and enters each of its rows as a segment.
+table Zone | millimeters: F64 {
+  finest   | 0.1
+  fine     | 0.5
+  coarse   | 2.0
+}
+
+// Returns where the step ends that a row ends on, as a fraction of its segment.
+fn end_of_row(row: [Text], shape: Shape, zone: F64, after: F64) -> F64 {
+  var steps = 1
+  while shape.length() / F64(steps + 1) >= zone - 1e-6 { steps += 1 }
+  [x, y] = row[2..4].map(cell => cell.to_float() else panic("a coordinate is a number"))
+    else panic("a point has two coordinates")
+  List.filled_by(steps, step => F64(step + 1) / F64(steps)).first_where(fraction => {
+    fraction > after and (shape.point_at(fraction) - vec2(x, y)).length() < 0.001
+  }) else panic("a row ends on a step")
+}
+
+fn entered_part(shape: Shape, from: F64, until: F64) -> Text {
+  match shape {
+    :line(_) => "line x={shape.point_at(until).x} y={shape.point_at(until).y}"
+    :arc(curve) => "arc center_x={curve.center.x} center_y={curve.center.y} "
+      + "degrees={(curve.sweep.to_degrees() * (until - from)).round_to(11)}"
+  }
+}
+
+test "what's printed for any job with a zone keeps the rules" (steps: Steps, zone: Zone)
+    with scenarios {
+  set_time_limit(120s)
+  drawing = draw(steps, steps.map(step => step.speed.feed))
+  job = job_file.parse(drawing.text)
+  whole = revision.revise(job).after.outcome
+  with_tool(() => {
+    run = run_command("", input: drawing.text.replace("goal", "goal zone={zone.millimeters}"))
+    (table_text, some(summary)) =
+      run.stdout.cut_text("\n\n") else panic("a summary follows the table")
+    rows = table_text.lines()[1..].map(line => cells(line))
+    groups = rows.chunks_by(row => "{row[0].cut('.').0}")
+    expect groups.size == steps.size
+
+    var old_text = draw([], []).text, new_text = draw([], []).text
+    var failures = List<Text>(), slowed = 0
+    for i, pieces in groups {
+      Entered { line_number, shape, feed, .. } = drawing.segments[i]
+      if pieces.any(row => row[6] != row[4]) { slowed += 1 }
+      var from = 0.0
+      for piece, row in pieces {
+        until = end_of_row(row, job.path[i].shape, zone.millimeters, from)
+        old_text.add("{entered_part(job.path[i].shape, from, until)} feed={row[4]}\n")
+        new_text.add("{entered_part(job.path[i].shape, from, until)} feed={row[6]}\n")
+        from = until
+
+        number = if pieces.size == 1 { "{i + 1}" } else { "{i + 1}.{piece + 1}" }
+        expect row[0] == number and row[1] == shape and row[4] == "{feed}"
+        expect row[6].to_int() is some(new_feed) and min(feed, 600) <= new_feed <= feed
+        expect piece == 0 or row[6] != pieces[piece - 1][6]
+        if row[7].to_float() is some(error) and error <= 0.1 {
+          expect row[8] == if row[6] == row[4] { "kept" } else { "slowed" }
+        } else {
+          expect row[8] == "FAILED" and row[6] == "{min(feed, 600)}" and whole.errors[i] > 0.1
+          failures.push(
+            "FAILED: segment {number} (input line {line_number}) is off by {row[7]} mm "
+              + "at {row[6]} mm/min, and the tolerance is 0.1000 mm."
+          )
+        }
+      }
+
+      expect from == 1.0
+    }
+
+    before = simulation.cut(job.machine, job_file.parse(old_text).path)
+    after = simulation.cut(job.machine, job_file.parse(new_text).path)
+    expect rows.map(row => row[5]) == before.errors.map(error => "{error}")
+    expect rows.map(row => row[7]) == after.errors.map(error => "{error}")
+    expect after.seconds <= whole.seconds + 1e-9
+
+    lines = summary.lines()
+    expect lines[0].starts_with("Slowed {slowed} of {steps.size} segment")
+    expect lines[1]
+      == "Cycle time: {after.seconds.to_fixed(3)} s (was {before.seconds.to_fixed(3)} s)"
+    if failures.is_empty() {
+      expect lines[2..].join("\n") == "Every segment is within 0.1000 mm." and run.exit_code == 0
+    } else {
+      expect lines[2..].join("\n") == failures.join("\n") and run.exit_code == 1
     }
   })
 }

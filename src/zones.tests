@@ -1,4 +1,5 @@
 import ./job_file
+import ./simulation
 
 fn revised(text: Str) -> Revision { revise(job_file.parse(text)) }
 
@@ -100,4 +101,48 @@ test "a step between two reversals gets its feed back, however few steps there a
   after = circle_with(104.0)
   expect after.outcome.errors.all(error => error <= 0.02)
   expect after.path.map(row => row.feed < 9000) == [false, true, false, true, false, true, false]
+}
+
+// Tries each slowed step at its programmed feed, with the others as they were revised. That has to
+// put a piece out of tolerance that isn't part of a failure, or save next to no time.
+fn expect_no_needless_slowing(job: Job) {
+  after = revise(job).after
+  var pieces = List<Piece>()
+  for segment, rows in after.path.chunks_by(row => row.line_number) {
+    step_length = job.path[segment].shape.length() / F64(division.step_count(job, segment))
+    var from = 0
+    for row in rows {
+      until = from + (row.shape.length() / step_length).round().to_int_clamped(1, 1000)
+      pieces.push(Piece { segment, from, until, feed: row.feed })
+      from = until
+    }
+  }
+
+  for piece in pieces.filter(piece => piece.is_slowed(job)) {
+    for from in piece.from..piece.until {
+      step = Piece { ..piece.as_programmed(job), from, until: from + 1 }
+      tried = with_raises(job, pieces, [step])
+      restored = simulation.cut(job.machine, division.rows_of(job, tried))
+      var does_harm = false
+      for i, error in restored.errors {
+        was_failure = after.outcome.errors[index_at(pieces, tried[i])] > job.tolerance
+        is_excused = was_failure and tried[i].feed == job.min_feed
+        if error > job.tolerance and not is_excused { does_harm = true }
+      }
+
+      expect does_harm or after.outcome.seconds - restored.seconds < 0.02
+    }
+  }
+}
+
+test "no step is slower than programmed for nothing" {
+  set_time_limit(120s)
+  path = """
+    goal tolerance={each(0.02, 0.05)} min_feed=1000 zone={each(1, 4)}
+    start x=0 y=0
+    line x=20 y={each(0, 15)} feed=6000
+    {each("line x=20 y=30", "arc center_x=20 center_y=8 degrees=200")} feed=6000
+    line x=0 y=30 feed=3000
+    """
+  expect_no_needless_slowing(job_file.parse(bracket_machine + path))
 }

@@ -48,3 +48,21 @@ LC_ALL=C awk 'BEGIN {
   for (i = 1; i <= 20000; i++) printf "line x=%.3f y=0.004 feed=3000\n", 3000 - i * 0.15
 }' > way_back
 check way_back
+
+# With a zone, every segment still has its rows, and the cycle time is within a tenth of the old one.
+check_zoned() {
+  sed 's/^goal/goal zone=0.1/' head.job | cat - "$1" | timeout 120 "$PROGRAM" > out
+  LC_ALL=C awk -v expected="$(wc -l < "$1")" '
+    $1 ~ /^[0-9]+(\.1)?$/ { segments++ }
+    $1 ~ /^[0-9.]+$/ {
+      if (int($1) != segments || $7 > 6000 || $7 < 200 || $8 > 0.05) { print "bad row: " $0; bad = 1 }
+    }
+    $1 == "Cycle" { is_fast = $3 < 1.1 * $6 }
+    END { exit bad || segments != expected + 0 || !is_fast }' out
+}
+
+check_zoned sheet
+
+# Two sides of 200,000 steps each.
+printf 'line x=20000 y=0 feed=6000\nline x=20000 y=20000 feed=6000\n' > long_sides
+check_zoned long_sides
