@@ -1,7 +1,7 @@
 import ./samples { Strokes, drawn_path, ideal_machine, path_of }
 
 fn job_of(path: List<Segment>, zone: F64?) -> Job {
-  Job { machine: ideal_machine, tolerance: 0.05, min_feed: 100, zone, path }
+  Job { machine: ideal_machine, tolerance: 0.05, min_feed: 1, zone, path }
 }
 
 fn steps_in(shape: Str, zone: F64?) -> Int {
@@ -31,7 +31,7 @@ test "changes give the fewest pieces with those feeds" (batches: List<(List<Chan
   for (batch, cap) in batches {
     // Each round first lowers the feeds to a cap, and then raises some.
     capped = rows_of(job, pieces).map(row => Segment { ..row, feed: min(row.feed, cap) })
-    pieces = with_feeds(pieces, capped)
+    pieces = with_feeds(job, pieces, capped)
     feeds = feeds.map(feed => min(feed, cap))
     var changes = List<Piece>()
     for Change { segment, first, last, feed } in batch.sorted_by(one => (one.segment, one.first)) {

@@ -19,7 +19,7 @@ spec fn is_only_slower(path: [Segment], job: Job) -> Bool {
 }
 
 // Whatever is out of tolerance can't be slowed any further.
-spec fn is_settled(attempt: Attempt, job: Job) -> Bool {
+pub spec fn is_settled(attempt: Attempt, job: Job) -> Bool {
   attempt.outcome.errors.size == attempt.path.size and every i, segment in attempt.path {
     attempt.outcome.errors[i] <= job.tolerance or segment.feed <= job.min_feed
   }
@@ -126,6 +126,12 @@ pub fn slow_offenders(job: Job, attempt: Attempt) -> List<Segment>? {
   claim if result is some(slowed) {
     slowed.size == attempt.path.size and every i, segment in slowed {
       if attempt.outcome.errors[i] <= job.tolerance { segment.feed == attempt.path[i].feed }
+    }
+  }
+
+  claim if result is some(slowed) {
+    every i, segment in attempt.path {
+      min(job.min_feed, segment.feed) <= slowed[i].feed <= segment.feed
     }
   }
 

@@ -1,9 +1,10 @@
 // Slows only the parts of segments that need it. It starts from the feeds for whole segments, and
 // keeps a change only if that saves time and adds no failure, so zones never cost anything.
-import ./division { Piece, index_at, with_raises }
+import ./division { Piece, index_at, is_division, rows_of, slows, with_raises }
 import ./job { Job }
 import ./offers { Offer, Search, Stage }
-import ./revision { Attempt, Revision }
+import ./revision { Attempt, Revision, is_settled }
+import ./simulation
 
 // A division of the path, and how it cut. The attempt has a row for each piece.
 data Layout { pieces: List<Piece>, attempt: Attempt }
@@ -34,29 +35,132 @@ const first_passes: List<Pass> = [
 
 const last_pass = Pass { stages: [:restoring, :trimming, :splitting, :raising], min_seconds: 0.002 }
 
+// The attempt is the cut of exactly these pieces, each entered as a segment.
+spec fn is_cut_of(job: Job, pieces: [Piece], attempt: Attempt) -> Bool {
+  attempt.path.size == pieces.size
+    and attempt.outcome.errors.size == pieces.size
+    and (every i, piece in pieces { identical(attempt.path[i], piece.as_segment(job)) })
+    and identical(attempt.outcome, simulation.cut(job.machine, attempt.path))
+}
+
+spec fn is_sound(job: Job, layout: Layout) -> Bool {
+  is_division(job, layout.pieces) and is_cut_of(job, layout.pieces, layout.attempt)
+}
+
+// Whether any piece of this segment is out of tolerance.
+spec fn is_astray(job: Job, layout: Layout, segment: Int) -> Bool {
+  layout.attempt.outcome.errors.size == layout.pieces.size and any i in 0..layout.pieces.size {
+    layout.pieces[i].segment == segment and layout.attempt.outcome.errors[i] > job.tolerance
+  }
+}
+
+// In one of the cuts that were really tried, the tool strayed too far on this segment.
+spec fn has_strayed(job: Job, segment: Int) -> Bool {
+  any Layout.new returned tried { is_sound(job, tried) and is_astray(job, tried, segment) }
+}
+
+// `later` takes no longer than `earlier`, and has no failure on another segment. It only slows one
+// on which the tool has strayed.
+spec fn is_refinement(job: Job, later: Layout, earlier: Layout) -> Bool {
+  is_sound(job, later)
+    and is_settled(later.attempt, job)
+    and (identical(later, earlier)
+      or later.attempt.outcome.seconds < earlier.attempt.outcome.seconds)
+    and every segment: Int {
+      (if is_astray(job, later, segment) { is_astray(job, earlier, segment) })
+        and if slows(job, later.pieces, segment) {
+          slows(job, earlier.pieces, segment) or has_strayed(job, segment)
+        }
+    }
+}
+
+// Both of the revision's attempts have a row for each of these pieces, and compared with the
+// attempt for `whole` segments, they cost nothing.
+spec fn is_revision_by(job: Job, pieces: [Piece], revised: Revision, whole: Attempt) -> Bool {
+  is_division(job, pieces)
+    and is_cut_of(job, pieces, revised.after)
+    and is_cut_of(job, pieces.map(piece => piece.as_programmed(job)), revised.before)
+    and whole.path.size == job.path.size
+    and whole.outcome.errors.size == job.path.size
+    and every i, piece in pieces {
+      (if revised.after.outcome.errors[i] > job.tolerance {
+        whole.outcome.errors[piece.segment] > job.tolerance
+      })
+        and if piece.is_slowed(job) {
+          whole.path[piece.segment].feed < job.path[piece.segment].feed
+            or has_strayed(job, piece.segment)
+        }
+    }
+}
+
 pub fn revise(job: Job) -> Revision {
+  claim any pieces: List<Piece> {
+    is_revision_by(job, pieces, result, revision.revise(job).after)
+  }
+
+  claim is_settled(result.after, job)
+  claim not (result.after.outcome.seconds > revision.revise(job).after.outcome.seconds)
+
+  // A job that cuts well isn't divided, and nor is one without a zone or a segment of two steps.
+  claim if revision.revise(job).before.outcome.errors.all(error => error <= job.tolerance)
+      or job.zone is none
+      or every i in 0..job.path.size { division.step_count(job, i) == 1 } {
+    identical(result, revision.revise(job))
+  }
+
   whole = revision.revise(job)
   pieces = division.undivided(job, whole.after.path)
+  prove is_revision_by(job, pieces, whole, whole.after)
   if not pieces.any(piece => piece.steps() > 1 and piece.is_slowed(job)) { return whole }
 
   limit = max(effort_factor * whole.effort, whole.effort + free_effort)
   var budget = Budget { spent: whole.effort, limit }
+  spec unzoned = whole.after
   best = refine(job, Layout { pieces, attempt: whole.after }, edit budget)
+  prove every i, piece in best.pieces {
+    if best.attempt.outcome.errors[i] > job.tolerance {
+      is_astray(job, best, piece.segment) and unzoned.outcome.errors[piece.segment] > job.tolerance
+    }
+  }
+
+  prove every piece in best.pieces {
+    if piece.is_slowed(job) {
+      slows(job, best.pieces, piece.segment)
+        and (unzoned.path[piece.segment].feed < job.path[piece.segment].feed
+          or has_strayed(job, piece.segment))
+    }
+  }
+
+  spec chosen = best.pieces
   programmed = best.pieces.map(piece => piece.as_programmed(job))
   before = Layout(job, programmed, edit budget).attempt
-  Revision { before, after: best.attempt, effort: budget.spent }
+  revised = Revision { before, after: best.attempt, effort: budget.spent }
+  prove is_revision_by(job, chosen, revised, unzoned)
+  revised
 }
 
 fn Layout.new(job: Job, take pieces: List<Piece>, edit budget: Budget) -> Layout {
-  attempt = Attempt(job, division.rows_of(job, pieces), edit budget.spent)
+  claim result.pieces == old pieces, is_cut_of(job, result.pieces, result.attempt)
+
+  attempt = Attempt(job, rows_of(job, pieces), edit budget.spent)
   Layout { pieces, attempt }
 }
 
 // One change may make room for another, so the last pass is repeated until it wins nothing.
-fn refine(job: Job, start: Layout, edit budget: Budget) -> Layout {
+fn refine(job: Job, take start: Layout, edit budget: Budget) -> Layout {
+  proved require is_sound(job, start), is_settled(start.attempt, job)
+  claim is_refinement(job, result, old start)
+
   var best = start, search = Search()
-  for pass in first_passes { best = run_pass(job, best, pass, edit search, edit budget) }
+  for pass in first_passes {
+    invariant is_refinement(job, best, old start)
+
+    best = run_pass(job, best, pass, edit search, edit budget)
+  }
+
   loop {
+    invariant is_refinement(job, best, old start)
+
     seconds = best.attempt.outcome.seconds
     best = run_pass(job, best, last_pass, edit search, edit budget)
     if not (best.attempt.outcome.seconds < seconds) { return best }
@@ -70,8 +174,13 @@ fn run_pass(
   edit search: Search,
   edit budget: Budget,
 ) -> Layout {
+  proved require is_sound(job, start), is_settled(start.attempt, job)
+  claim is_refinement(job, result, old start)
+
   var best = start
   for stage in pass.stages {
+    invariant is_refinement(job, best, old start)
+
     if budget.is_used_up() { break }
 
     // Finding the openings takes a cut.
@@ -84,8 +193,13 @@ fn run_pass(
 }
 
 fn give_back(job: Job, take start: Layout, edit search: Search, edit budget: Budget) -> Layout {
+  proved require is_sound(job, start), is_settled(start.attempt, job)
+  claim is_refinement(job, result, old start)
+
   var best = start
   while not budget.is_used_up() {
+    invariant is_refinement(job, best, old start)
+
     round = search.propose(job, best.pieces)
     if round.is_empty() { return best }
 
@@ -132,10 +246,25 @@ fn with_offers(job: Job, pieces: [Piece], round: [Offer]) -> List<Piece> {
 // Returns, for each of the earlier pieces, whether one that begins in it is now out of tolerance. A
 // failure may stay one, unless it has been given a higher feed.
 fn Layout.harm_since(self, job: Job, earlier: Layout) -> List<Bool> {
+  proved require is_sound(job, self), is_sound(job, earlier)
+  claim if not result.has(true) {
+    every segment: Int {
+      if is_astray(job, self, segment) { is_astray(job, earlier, segment) }
+    }
+  }
+
   var harmed = List.filled(earlier.pieces.size, false)
-  for index in @attempt.offenders(job) {
-    piece = @pieces[index]
+  for index, piece in @pieces {
+    invariant harmed.size == earlier.pieces.size
+    invariant harmed.has(true) or every done in 0..index {
+      if @attempt.outcome.errors[done] > job.tolerance {
+        is_astray(job, earlier, @pieces[done].segment)
+      }
+    }
+
+    if @attempt.outcome.errors[index] <= job.tolerance { continue }
     was = index_at(earlier.pieces, piece)
+    prove earlier.pieces[was].segment == piece.segment
     if piece.feed > job.min_feed or earlier.attempt.outcome.errors[was] <= job.tolerance {
       harmed[was] = true
     }
@@ -159,10 +288,30 @@ fn last_before_each(round: [Offer], harmed: [Bool]) -> List<Offer> {
 // Neighbors that come to the same feed are one piece, which is measured afresh. Returns none if
 // the budget runs out first.
 fn settle(job: Job, start: Layout, edit budget: Budget) -> Layout? {
+  proved require is_sound(job, start)
+  claim if result is some(settled) {
+    is_sound(job, settled) and is_settled(settled.attempt, job) and every segment: Int {
+      if slows(job, settled.pieces, segment) {
+        slows(job, start.pieces, segment)
+          or is_astray(job, start, segment)
+          or has_strayed(job, segment)
+      }
+    }
+  }
+
   var layout = start
   while revision.slow_offenders(job, layout.attempt) is some(path) {
+    invariant is_sound(job, layout)
+    invariant every segment: Int {
+      if slows(job, layout.pieces, segment) or is_astray(job, layout, segment) {
+        slows(job, start.pieces, segment)
+          or is_astray(job, start, segment)
+          or has_strayed(job, segment)
+      }
+    }
+
     if budget.is_used_up() { return none }
-    layout = Layout(job, division.with_feeds(layout.pieces, path), edit budget)
+    layout = Layout(job, division.with_feeds(job, layout.pieces, path), edit budget)
   }
 
   layout
