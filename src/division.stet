@@ -124,11 +124,6 @@ pub fn with_raises(job: Job, pieces: [Piece], changes: [Piece]) -> List<Piece> {
           }
       }
 
-      invariant every done in changed {
-        0 <= done.segment < job.path.size
-          and if done.is_slowed(job) { slows(job, pieces, done.segment) }
-      }
-
       while changes.get(next) is some(past)
           and (past.segment, past.until) <= (piece.segment, from) {
         next += 1

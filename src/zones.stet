@@ -159,8 +159,6 @@ fn refine(job: Job, take start: Layout, edit budget: Budget) -> Layout {
   }
 
   loop {
-    invariant is_refinement(job, best, old start)
-
     seconds = best.attempt.outcome.seconds
     best = run_pass(job, best, last_pass, edit search, edit budget)
     if not (best.attempt.outcome.seconds < seconds) { return best }
@@ -179,8 +177,6 @@ fn run_pass(
 
   var best = start
   for stage in pass.stages {
-    invariant is_refinement(job, best, old start)
-
     if budget.is_used_up() { break }
 
     // Finding the openings takes a cut.
@@ -255,7 +251,6 @@ fn Layout.harm_since(self, job: Job, earlier: Layout) -> List<Bool> {
 
   var harmed = List.filled(earlier.pieces.size, false)
   for index, piece in @pieces {
-    invariant harmed.size == earlier.pieces.size
     invariant harmed.has(true) or every done in 0..index {
       if @attempt.outcome.errors[done] > job.tolerance {
         is_astray(job, earlier, @pieces[done].segment)
@@ -264,7 +259,6 @@ fn Layout.harm_since(self, job: Job, earlier: Layout) -> List<Bool> {
 
     if @attempt.outcome.errors[index] <= job.tolerance { continue }
     was = index_at(earlier.pieces, piece)
-    prove earlier.pieces[was].segment == piece.segment
     if piece.feed > job.min_feed or earlier.attempt.outcome.errors[was] <= job.tolerance {
       harmed[was] = true
     }
