@@ -1,5 +1,6 @@
 // Proposes steps of slowed pieces that might take a higher feed. It decides nothing, since the
 // zones module tries each offer.
+import ./budget { Budget }
 import ./division { Piece, index_at, rows_of, with_raises }
 import ./job { Feed, Job }
 import ./motion
@@ -19,6 +20,10 @@ const growth = 8
 const notch = 1.02
 
 const split_parts = 8
+
+// The measured effort of looking at a bracket, or at a piece near an offer. On a curve of short
+// lines, there may be more of that than of cutting.
+const effort_per_look = 0.003
 
 // What's offered to each slowed piece.
 pub type Stage =
@@ -177,9 +182,10 @@ pub fn Search.learn(edit self, offer: Offer, is_harmless: Bool) {
   }
 }
 
-// Returns the next round in path order, or nothing when the search is over. No piece is near two of
-// its offers. Of two neighbors, the one that takes longer to cut goes first.
-pub fn Search.propose(edit self, job: Job, pieces: [Piece]) -> List<Offer> {
+// Returns the next round in path order, or nothing when the search is over or out of time. No piece
+// is near two of its offers. Of two neighbors, the one that takes longer to cut goes first.
+pub fn Search.propose(edit self, job: Job, pieces: [Piece], edit budget: Budget) -> List<Offer> {
+  budget.spent += effort_per_look * F64(@brackets.size)
   var open = List<(Int, F64)>()
   for index, bracket in @brackets {
     if bracket.next > bracket.works {
@@ -190,7 +196,9 @@ pub fn Search.propose(edit self, job: Job, pieces: [Piece]) -> List<Offer> {
   var round = List<Offer>(), is_near = List.filled(pieces.size, false)
   for (index, _) in open.sorted_by(((_, seconds)) => -seconds) {
     while @brackets[index].next > @brackets[index].works {
+      if budget.is_used_up() { return [] }
       offer = offer_of(job, pieces, index, @brackets[index].change())
+      budget.spent += effort_per_look * F64(offer.changed.size)
       if is_near[offer.near_from..offer.near_until].has(true) { break }
       if @harmful.has(offer.changed) {
         @learn(offer, false)

@@ -1,5 +1,6 @@
 // Slows only the parts of segments that need it. It starts from the feeds for whole segments, and
 // keeps a change only if that saves time and adds no failure, so zones never cost anything.
+import ./budget { Budget }
 import ./division { Piece, index_at, is_division, rows_of, slows, with_raises }
 import ./job { Job }
 import ./offers { Offer, Search, Stage }
@@ -8,17 +9,6 @@ import ./simulation
 
 // A division of the path, and how it cut. The attempt has a row for each piece.
 data Layout { pieces: List<Piece>, attempt: Attempt }
-
-// A run may take five times as long as without zones. The search stops once it has taken this many,
-// which leaves room for its last cuts and for effort being an estimate.
-const effort_factor = 3.8
-
-// It may always spend this much, about a tenth of a second, so a small job isn't cut short.
-const free_effort = 600.0
-
-data Budget { spent: F64, limit: F64 }
-
-fn Budget.is_used_up(self) -> Bool { @spent >= @limit }
 
 // The stages of one pass, and what an offer has to save in it, in seconds.
 data Pass { stages: List<Stage>, min_seconds: F64 }
@@ -113,8 +103,7 @@ pub fn revise(job: Job) -> Revision {
   prove is_revision_by(job, pieces, whole, whole.after)
   if not pieces.any(piece => piece.steps() > 1 and piece.is_slowed(job)) { return whole }
 
-  limit = max(effort_factor * whole.effort, whole.effort + free_effort)
-  var budget = Budget { spent: whole.effort, limit }
+  var budget = Budget(whole.effort)
   spec unzoned = whole.after
   best = refine(job, Layout { pieces, attempt: whole.after }, edit budget)
   prove every i, piece in best.pieces {
@@ -196,7 +185,7 @@ fn give_back(job: Job, take start: Layout, edit search: Search, edit budget: Bud
   while not budget.is_used_up() {
     invariant is_refinement(job, best, old start)
 
-    round = search.propose(job, best.pieces)
+    round = search.propose(job, best.pieces, edit budget)
     if round.is_empty() { return best }
 
     trial = Layout(job, with_offers(job, best.pieces, round), edit budget)

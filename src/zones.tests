@@ -72,7 +72,7 @@ test "a search that's out of time stops with what it has won" {
     .replace("min_feed=600", "min_feed=3000")
   whole = revised(text)
   zoned = revised(text.replace("goal", "goal zone=0.1"))
-  expect effort_factor * whole.effort <= zoned.effort < 4.5 * whole.effort
+  expect 3.8 * whole.effort <= zoned.effort < 4.5 * whole.effort
   expect zoned.after.outcome.seconds < 1.01 * zoned.before.outcome.seconds
 }
 
