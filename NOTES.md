@@ -5,7 +5,11 @@
 - **Is the 0.000001 mm for rounding allowed on each step, or once on the segment?** Taken as on each
   step. So with `zone=0.1`, a line of 10 m has 100,001 steps.
 - **What if giving all feed back would take more than five times the run?** The limit wins, and the
-  search for zones stops with the best that it has found.
+  search for zones stops with the best that it has found, so some steps may stay slow for nothing. It
+  may always take about a tenth of a second, which on a very small job is more than five times.
+- **May a failure get worse with `zone`?** Taken as yes, as it may when feed is given back without one.
+  A failed piece is cut as short as its neighbors allow, so its error can be larger than the whole
+  segment's was. A segment may also fail as several pieces.
 
 ## Rules that must always hold
 
@@ -46,6 +50,10 @@ A row is a piece of a segment, or a whole segment that's in one piece.
   the side with more time to gain gets its feed back first.
 - Feed is given back only if that saves time, and puts no row out of tolerance that was within it
   just before. The error of a row that fails anyway may grow.
+- With `zone`, steps get their programmed feed back if that saves over 0.002 s. It takes 0.02 s if that
+  adds two rows, or for a feed short of the programmed one, and any saving will do if it removes a row.
+- Zones shift the instants at which later segments are sampled. So one that's right at the tolerance
+  without `zone` may stray with it, and is then slowed.
 - The cycle time is the planned time. The tool gets 20 response times more to reach the end, which are
   measured but not counted. Any lag that's left then is an error, as when viscous friction is several
   times the velocity gain.

@@ -2,7 +2,7 @@
 
 Finds the feeds at which a cutting table holds a tolerance. It plans speeds along lines and arcs with
 look-ahead, simulates two servo axes with friction and backlash, measures how far the tool is from
-the path, and slows only the segments where that's too far.
+the path, and slows only the segments, or the parts of them, where that's too far.
 
     stet build
     tmp/main examples/bracket.job
@@ -30,6 +30,32 @@ The run time grows with the cutting time. One part takes well under a second, an
 segments that cuts for 50 minutes takes about half a minute. What counts is the cutting time at the new
 feeds, so a sheet on which most segments fail can take minutes, and longer if `min_feed` is very low.
 
+## Zones
+
+With `zone=1` on its goal line, only the parts of the bracket that need it are slowed:
+
+```
+  #  shape     to x     to y  feed   error  new feed  new error  result
+  1  line   200.000    0.000  6000  0.0000      6000     0.0000  kept
+  2  arc    200.000  100.000  6000  0.0206      6000     0.0206  kept
+  3  line   103.000  100.000  6000  0.0151      6000     0.0151  kept
+  4  arc    100.000   97.000  6000  0.0748      2961     0.0493  slowed
+5.1  line   100.000   64.000  6000  0.0744      6000     0.0489  kept
+5.2  line   100.000   60.000  6000  0.0977      1730     0.0500  slowed
+  6  line     0.000   60.000  6000  0.0977      6000     0.0500  kept
+
+Slowed 2 of 6 segments.
+Cycle time: 6.209 s (was 6.086 s)
+Every segment is within 0.0500 mm.
+```
+
+A segment has as many equal steps as are each at least `zone` long, and at least one. A piece is a run
+of steps at one new feed. Each has a row, and is planned, measured and judged as if you had entered it
+as a segment, so the old errors are those of the pieces too. "Slowed" counts your segments.
+
+The run takes up to about four times as long as without `zone`, or a tenth of a second longer if
+that's more.
+
 ## The job file
 
 [examples/bracket.job](examples/bracket.job) is one to start from. Each line is a keyword and some
@@ -40,6 +66,7 @@ feeds, so a sheet on which most segments fail can take minutes, and longer if `m
 |-|-|-|-|
 | `goal` | `tolerance` | the largest acceptable error, mm | |
 | | `min_feed` | nothing is slowed below this, whole mm/min | |
+| | `zone` | the shortest part of a segment that may get its own feed, 0.1 to 10000 mm | none, so one feed for each segment |
 | `planner` | `acceleration` | the tool's highest planned acceleration, mm/s² | |
 | | `corner_jump` | the sudden change of velocity allowed at a corner, mm/min | 0, a stop at each corner |
 | `x_axis`, `y_axis` | `mass` | all that moves, with the motor's reflected inertia, kg | |
@@ -72,14 +99,27 @@ Then a search gives feed back where it finds that this does no harm. Last, each 
 gain from it, and each failure, is tried once more at its programmed feed. The feeds are good, but may
 not be the fastest, and a failure might pass at feeds that weren't tried.
 
+With `zone`, that answer is the start of a second search. It finds where on each slowed segment the
+tool strays, and gives the other steps their programmed feed, or else a feed part of the way back. Then
+it shortens and speeds up the slow pieces, largest gains first, until it wins nothing or is out of
+time. Time runs out most often when nearly every segment fails, since the first search is then short.
+
 ## What's proved
 
 These hold for every job on which the command finishes. "Error" means the error that the simulation
-reports, and that this is the right number is only tested.
+reports, and that this is the right number is only tested. With `zone`, the last three are about pieces.
 
 - **The path.** The revised path has the same segments as the job that was read, in the same order and
   shape. No feed is raised, or lowered past the minimum.
-- **Slowing.** A segment only ends up slower if, in one of the simulations that were run, it was out of
+- **Pieces.** With `zone`, each segment's pieces are all of its steps, in order, with no gap or overlap,
+  and neighbors differ in feed. Counting the steps, and turning them into a line or an arc, are only
+  tested. A job that's all within tolerance, or has no segment of two steps, gets the answer for whole
+  segments.
+- **Zones cost nothing.** The cycle time is no longer than for whole segments, and a piece only fails
+  if its whole segment did. A piece is only slowed if its whole segment was, or if a piece of that
+  segment was out of tolerance in one of the simulations that were run. That zones win anything is
+  only tested.
+- **Slowing.** A whole segment only ends up slower if, in one of the simulations that were run, it was out of
   tolerance at its programmed feed. Its neighbors may have had lower feeds in that one. A job that's
   all within tolerance is unchanged.
 - **Giving feed back** puts no segment out of tolerance that was within it, and never lengthens the
@@ -87,8 +127,8 @@ reports, and that this is the right number is only tested.
 - **Failures.** Every segment ends up within tolerance, or at or below the minimum feed. Unless the
   output is lost, it ends with a line for each segment that's out of tolerance, and the exit code is 1
   if there is one and 0 if not. The wording of those lines, and the table above them, are only tested.
-- **The new errors and cycle time** come from simulating exactly the new feeds, and that time is when
-  their plan ends.
+- **The errors and cycle times** come from simulating exactly the segments that are shown, at the
+  programmed feeds and at the new ones. Each time is when that plan ends.
 - **Room to brake.** The planned entry, peak and exit speeds are within each segment's feed. They start
   and end at rest, and agree at each joint. Each segment is long enough to climb and then to brake at
   the planner's acceleration, no arc is too tight for its speed, and the velocity jumps by no more than
@@ -101,7 +141,8 @@ reports, and that this is the right number is only tested.
 ## What's only tested
 
 - Reading the job and printing the table. On generated jobs, every cell is compared with the text that
-  was entered and with a new simulation of the printed feeds. Exit codes 2 and 3 have examples.
+  was entered and with a new simulation of the printed feeds. With `zone`, each row is entered
+  again as a segment for that. Exit codes 2 and 3 have examples.
 - Lengths, directions and distances of lines and arcs.
 - That the commanded positions keep to the feed, the acceleration and the corner jump, and that
   look-ahead brakes no more than it has to. Both are tried on generated paths, and corners on a range
@@ -112,9 +153,12 @@ reports, and that this is the right number is only tested.
   model on generated paths and machines. On those, the tool is also never further off than the errors
   say, and it passes all along each segment, in order, even beside another cut. Between an arc's
   measured points it may be further off: by 8%, or by more once the error is most of the radius.
-- That no segment stays slow where its programmed feed would do no harm, on a family of small jobs.
+- That no segment stays slow where its programmed feed would do no harm, on a family of small jobs,
+  and the same for each step with `zone`.
+- That a run with `zone` takes under five times as long. The search counts an estimate of its work, and
+  one job tests that count. The clock was only compared by hand.
 - That the command finishes. Each round of slowing is proved to lower the sum of the feeds, but the end
-  of the search for feed to give back is only tested.
+  of the searches for feed to give back is only tested.
 
 ## What's checked as it runs
 
