@@ -107,7 +107,8 @@ time. Time runs out most often when nearly every segment fails, since the first 
 ## What's proved
 
 These hold for every job on which the command finishes. "Error" means the error that the simulation
-reports, and that this is the right number is only tested. With `zone`, the last three are about pieces.
+reports, and that this is the right number is only tested. With `zone`, read "piece" for "segment" from
+Failures on.
 
 - **The path.** The revised path has the same segments as the job that was read, in the same order and
   shape. No feed is raised, or lowered past the minimum.
@@ -119,9 +120,9 @@ reports, and that this is the right number is only tested. With `zone`, the last
   if its whole segment did. A piece is only slowed if its whole segment was, or if a piece of that
   segment was out of tolerance in one of the simulations that were run. That zones win anything is
   only tested.
-- **Slowing.** A whole segment only ends up slower if, in one of the simulations that were run, it was out of
-  tolerance at its programmed feed. Its neighbors may have had lower feeds in that one. A job that's
-  all within tolerance is unchanged.
+- **Slowing.** In the answer for whole segments, one only ends up slower if, in one of the simulations
+  that were run, it was out of tolerance at its programmed feed. Its neighbors may have had lower feeds
+  in that one. A job that's all within tolerance is unchanged.
 - **Giving feed back** puts no segment out of tolerance that was within it, and never lengthens the
   cycle time. That it wins anything is only tested.
 - **Failures.** Every segment ends up within tolerance, or at or below the minimum feed. Unless the
