@@ -54,6 +54,8 @@ A row is a piece of a segment, or a whole segment that's in one piece.
   adds two rows, or for a feed short of the programmed one, and any saving will do if it removes a row.
 - Zones shift the instants at which later segments are sampled. So one that's right at the tolerance
   without `zone` may stray with it, and is then slowed.
+- Entering the rows again may change an error by 0.0001 mm, since a piece's end is only exact to the
+  last bit of a float, and that can decide how a corner's speed is rounded.
 - The cycle time is the planned time. The tool gets 20 response times more to reach the end, which are
   measured but not counted. Any lag that's left then is an error, as when viscous friction is several
   times the velocity gain.

@@ -2,8 +2,10 @@
 import vectors { vec2 }
 import server/scenarios { CommandResult, run_command, start_command }
 import ./geometry { Shape }
-import ./revision
-import ./simulation
+import ./job { Job }
+import ./motion
+import ./revision { Attempt }
+import ./simulation { Outcome }
 
 const straight_job = """
   goal tolerance=0.05 min_feed=600
@@ -430,12 +432,26 @@ fn entered_part(shape: Shape, from: F64, until: F64) -> Text {
   }
 }
 
-test "what's printed for any job with a zone keeps the rules" (steps: Steps, zone: Zone)
-    with scenarios {
-  set_time_limit(120s)
+// The planner rounds squared speeds down. Where a corner's limit is a whole number, the last bit of
+// a coordinate decides between that and one less, and only then may an error differ, by 0.0001 mm.
+fn expect_errors(job: Job, printed: [Text], entered: Outcome, own: Attempt, text: Str) {
+  expect printed == own.outcome.errors.map(error => "{error}")
+  entered_moves = motion.plan(job.machine, job_file.parse(text).path)
+  var is_same_plan = true
+  for i, move in motion.plan(job.machine, own.path) {
+    expect (move.shape.point_at(1.0) - entered_moves[i].shape.point_at(1.0)).length() < 1e-9
+    if (move.ends_at - entered_moves[i].ends_at).abs() > 1e-11 { is_same_plan = false }
+    expect (own.outcome.errors[i].units - entered.errors[i].units).abs() <= 1
+  }
+
+  expect not is_same_plan or own.outcome.errors == entered.errors
+}
+
+fn expect_zoned_rules(steps: [Step], zone: Zone) {
   drawing = draw(steps, steps.map(step => step.speed.feed))
   job = job_file.parse(drawing.text)
   whole = revision.revise(job).after.outcome
+  revised = zones.revise(Job { ..job, zone: zone.millimeters })
   with_tool(() => {
     run = run_command("", input: drawing.text.replace("goal", "goal zone={zone.millimeters}"))
     (table_text, some(summary)) =
@@ -476,8 +492,8 @@ test "what's printed for any job with a zone keeps the rules" (steps: Steps, zon
 
     before = simulation.cut(job.machine, job_file.parse(old_text).path)
     after = simulation.cut(job.machine, job_file.parse(new_text).path)
-    expect rows.map(row => row[5]) == before.errors.map(error => "{error}")
-    expect rows.map(row => row[7]) == after.errors.map(error => "{error}")
+    expect_errors(job, rows.map(row => row[5]), before, revised.before, old_text)
+    expect_errors(job, rows.map(row => row[7]), after, revised.after, new_text)
     expect after.seconds <= whole.seconds + 1e-9
 
     lines = summary.lines()
@@ -490,4 +506,23 @@ test "what's printed for any job with a zone keeps the rules" (steps: Steps, zon
       expect lines[2..].join("\n") == failures.join("\n") and run.exit_code == 1
     }
   })
+}
+
+test "what's printed for any job with a zone keeps the rules" (steps: Steps, zone: Zone)
+    with scenarios {
+  set_time_limit(120s)
+  expect_zoned_rules(steps, zone)
+}
+
+test "a corner after a divided arc may have its speed rounded the other way" with scenarios {
+  slow = Step { right: 0, up: 4, quarters: some(1), speed: :at_minimum, has_comment: false }
+  steps = [
+    Step { ..slow, right: -2, up: 0, quarters: some(4) },
+    Step { ..slow, up: -2, quarters: some(4), speed: :fast },
+    slow,
+    Step { ..slow, right: 3 },
+    Step { ..slow, up: -1, quarters: none },
+  ]
+
+  expect_zoned_rules(steps, :coarse)
 }
