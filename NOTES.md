@@ -2,14 +2,10 @@
 
 ## Open questions
 
-- **Is the 0.000001 mm for rounding allowed on each step, or once on the segment?** Taken as on each
-  step. So with `zone=0.1`, a line of 10 m has 100,001 steps.
-- **What if giving all feed back would take more than five times the run?** The limit wins, and the
-  search for zones stops with the best that it has found, so some steps may stay slow for nothing. It
-  may always take about a tenth of a second, which on a very small job is more than five times.
-- **May a failure get worse with `zone`?** Taken as yes, as it may when feed is given back without one.
-  A failed piece is cut as short as its neighbors allow, so its error can be larger than the whole
-  segment's was. A segment may also fail as several pieces.
+- **What if three decimals can't hold the path that `--revised` prints?** Rule 1 wins. Rounding that
+  moves no row's end by more than 0.01 mm is taken as the same path. If it would move one further, as on
+  an arc with a radius of some meters, or make a job that's refused, that job's new lines get more
+  decimals. Is 0.01 mm the right limit?
 
 ## Rules that must always hold
 
@@ -28,6 +24,9 @@ A row is a piece of a segment, or a whole segment that's in one piece.
    I had entered each as a segment.
 7. Zones never cost me anything. No segment fails with `zone` that passes without it, and the cycle
    time is no longer, unless that cures a failure.
+8. The job that `--revised` prints has one `line` or `arc` for each row, at that row's new feed. Every
+   line but a slowed segment's comes back byte for byte, so a job in which nothing is slowed does too.
+9. `--revised` changes what's printed, and never the feeds or the exit code.
 
 ## Other rules
 
@@ -52,6 +51,11 @@ A row is a piece of a segment, or a whole segment that's in one piece.
   just before. The error of a row that fails anyway may grow.
 - With `zone`, steps get their programmed feed back if that saves over 0.002 s. It takes 0.02 s if that
   adds two rows, or for a feed short of the programmed one, and any saving will do if it removes a row.
+- Each step may be 0.000001 mm shorter than `zone`, for rounding. So with `zone=0.1`, a line of 10 m has
+  100,001 steps.
+- The search for zones stops before the run takes five times as long, even if some steps then stay slow
+  for nothing. It may always take about a tenth of a second.
+- A segment may fail as several pieces.
 - Zones shift the instants at which later segments are sampled. So one that's right at the tolerance
   without `zone` may stray with it, and is then slowed.
 - Entering the rows again may change an error by 0.0001 mm, since a piece's end is only exact to the
@@ -67,3 +71,7 @@ A row is a piece of a segment, or a whole segment that's in one piece.
   The message gives the range.
 - A number with a comma is refused, since 1,500 means different things in German and English.
 - A line ends at LF or CR LF. A CR alone doesn't end it, or its comment.
+- With `--revised`, a failure whose feed wasn't lowered keeps its line as it was.
+- A replaced line's comment is all from its first `#` to its ending, with any spaces at the end.
+- With `--revised`, the failure lines follow the job, and are left out if it couldn't be written. If only
+  they can't be written, the exit code is still 1.

@@ -53,6 +53,9 @@ A segment has as many equal steps as are each at least `zone` long, and at least
 of steps at one new feed. Each has a row, and is planned, measured and judged as if you had entered it
 as a segment, so the old errors are those of the pieces too. "Slowed" counts your segments.
 
+A failure's error may be larger with `zone` than without, since a failed piece is cut as short as its
+neighbors allow.
+
 The run takes up to about four times as long as without `zone`, or a tenth of a second longer if
 that's more.
 
