@@ -8,12 +8,7 @@ pub fn describe(job: Job, revised: Revision) -> Text {
   claim result.ends_with(verdict(job, revised.after))
 
   Revision { before, after, .. } = revised
-  var slowed_lines = Set<Int>()
-  for i, row in after.path {
-    if is_slowed(revised, i) { slowed_lines.add(row.line_number) }
-  }
-
-  slowed = slowed_lines.size
+  slowed = revised.slowed_lines().size
   lines: List<Text> = [
     segment_table(job, revised),
     "Slowed {slowed.with_commas()} of {job.path.size.with_noun("segment", "segments")}.",
@@ -22,10 +17,6 @@ pub fn describe(job: Job, revised: Revision) -> Text {
   ]
 
   lines.join("\n")
-}
-
-fn is_slowed(revised: Revision, index: Int) -> Bool {
-  revised.after.path[index].feed < revised.before.path[index].feed
 }
 
 // Returns "4" for a segment in one piece, and "4.1", "4.2" and so on for one that's divided. The
@@ -45,7 +36,7 @@ fn segment_table(job: Job, revised: Revision) -> Text {
   Revision { before, after, .. } = revised
   numbers = row_numbers(after.path)
   var results: List<Text> = List.filled_by(after.path.size, i => {
-    if is_slowed(revised, i) { "slowed" } else { "kept" }
+    if revised.is_slowed(i) { "slowed" } else { "kept" }
   })
 
   for i in after.offenders(job) { results[i] = "FAILED" }
@@ -79,7 +70,7 @@ fn shape_name(shape: Shape) -> Text {
 }
 
 // An arc may end a hair below zero, which shouldn't print as -0.000.
-fn coordinate(value: F64) -> Text {
+pub fn coordinate(value: F64) -> Text {
   if value.abs() < 0.0005 { "0.000" } else { value.to_fixed(3) }
 }
 

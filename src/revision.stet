@@ -71,6 +71,20 @@ pub fn revise(job: Job) -> Revision {
   Revision { before, after, effort }
 }
 
+pub fn Revision.is_slowed(self, index: Int) -> Bool {
+  @after.path[index].feed < @before.path[index].feed
+}
+
+// Returns the input line of each segment that has a slowed row.
+pub fn Revision.slowed_lines(self) -> Set<Int> {
+  var line_numbers = Set<Int>()
+  for i, row in @after.path {
+    if @is_slowed(i) { line_numbers.add(row.line_number) }
+  }
+
+  line_numbers
+}
+
 pub fn Attempt.new(job: Job, take path: List<Segment>, edit effort: F64) -> Attempt {
   outcome = simulation.cut(job.machine, path)
   effort += outcome.effort
