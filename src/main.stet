@@ -3,6 +3,7 @@ import io
 import system
 import ./job_file
 import ./report
+import ./revised_job
 import ./zones
 
 const out_of_tolerance: u8 = 1
@@ -11,7 +12,10 @@ const output_lost: u8 = 3
 
 // Simulates a cutting table along the path in the file JOB, or on standard input, and lowers the
 // feed where the tool strays too far. Exits with 1 if a segment is still out of tolerance.
-data Options { job: cli.FileOrDash? }
+data Options {
+  job: cli.FileOrDash?,
+  revised: Bool,  // print the job with its new feeds, in place of the table
+}
 
 Options is cli.Cli { job as "JOB" }
 
@@ -47,9 +51,18 @@ fn main() -> u8 {
   }
 
   revised = zones.revise(job)
-  io.with_stdout(add => add(report.describe(job, revised))) catch e {
+  output = if options.revised {
+    revised_job.rewrite(input, revised)
+  } else {
+    report.describe(job, revised).into_bytes()
+  }
+
+  io.with_stdout(add => add(output)) catch e {
     return report_error(output_lost, "the output is incomplete: {e.text()}")
   }
+
+  // If these lines are lost, the job is still whole, and the exit code still tells of a failure.
+  if options.revised { _ = Stderr.write(report.failure_lines(job, revised.after)) }
 
   if revised.after.offenders(job).is_empty() { 0 } else { out_of_tolerance }
 }

@@ -130,8 +130,9 @@ test "input that can't be used gets a message, and the exit code is 2" with scen
 }
 
 test "a reader that goes away ends the tool with 141" with scenarios {
+  arguments = each("straight", "--revised straight")
   with_tool(() => {
-    process = start_command("straight")
+    process = start_command(arguments)
     process.close_output()
     expect process.wait_for_exit(1m) == 141
   })
@@ -300,6 +301,127 @@ test "a zone that's too short is refused" with scenarios {
     """
   stderr = "contour: line 1: zone must be a number from 0.1 to 10000\n"
   expect_result(input, CommandResult { exit_code: 2, stderr })
+}
+
+fn expect_revised(input: Str, expected: CommandResult) {
+  with_tool(() => { expect run_command("--revised", input: input) == expected })
+}
+
+test "--revised replaces only the line of a slowed segment" with scenarios {
+  head = """
+    goal tolerance=0.5098 min_feed=1200 zone=10
+    planner acceleration=5000 corner_jump=6000
+    x_axis mass=10 position_gain=20 velocity_gain=20000 friction=5 backlash=0
+    y_axis mass=10 position_gain=20 velocity_gain=20000 friction=5 backlash=0
+    start x=0 y=0
+
+
+    """
+  path = """
+    # the corner
+      line  feed=6000 y=-0 x=40   # long side, was feed=9000
+      line  x=40 y=20 feed=1200   # short side
+
+    """
+  new_path = """
+    # the corner
+    line x=30.000 y=0.000 feed=6000 # long side, was feed=9000
+    line x=40.000 y=0.000 feed=1200
+      line  x=40 y=20 feed=1200   # short side
+
+    """
+  expect_revised(head + path, CommandResult { stdout: head + new_path })
+}
+
+// Returns the bracket with its fillet slowed, and these lines for the side that follows it.
+fn revised_bracket(side: Str) -> Text {
+  bracket_job.utf8_lossy()
+    .replace(
+      "arc   center_x=103 center_y=97 degrees=90     feed=6000",
+      "arc center_x=103.000 center_y=97.000 degrees=90.000 feed=2961",
+    )
+    .replace("line  x=100 y=60                              feed=6000", side)
+}
+
+test "--revised prints a job from a file with its new feeds" with scenarios {
+  stdout = revised_bracket("line x=100.000 y=60.000 feed=1730")
+  with_tool(() => {
+    expect run_command("--revised bracket") == CommandResult { stdout }
+  })
+}
+
+test "--revised prints the bracket's zones" with scenarios {
+  input = bracket_job.utf8_lossy().replace("min_feed=200", "min_feed=200 zone=1")
+  stdout = revised_bracket("line x=100.000 y=64.000 feed=6000\nline x=100.000 y=60.000 feed=1730")
+    .replace("min_feed=200", "min_feed=200 zone=1")
+  expect_revised(input, CommandResult { stdout })
+}
+
+test "--revised prints an arc's pieces, and names its failure on standard error" with scenarios {
+  head = """
+    goal tolerance=0.03 min_feed=1200 zone=12
+    planner acceleration=1000
+    x_axis mass=10 position_gain=50 velocity_gain=20000 friction=5 backlash=0.2 feedback=scale
+    y_axis mass=10 position_gain=50 velocity_gain=20000 friction=5 backlash=0
+    start x=0 y=0
+
+    """
+  path = "arc center_x=0 center_y=-20 degrees=-180 feed=2000\n"
+  new_path = """
+    arc center_x=0.000 center_y=-20.000 degrees=-72.000 feed=2000
+    arc center_x=0.000 center_y=-20.000 degrees=-36.000 feed=1200
+    arc center_x=0.000 center_y=-20.000 degrees=-72.000 feed=2000
+
+    """
+  stderr = """
+    FAILED: segment 1.2 (input line 6) is off by 0.0842 mm at 1200 mm/min, and the tolerance is 0.0300 mm.
+
+    """
+  expect_revised(head + path, CommandResult { exit_code: 1, stdout: head + new_path, stderr })
+}
+
+// All that comes between a job's goal and its path.
+const tight_table = """
+  planner acceleration=1000
+  x_axis mass=10 position_gain=50 velocity_gain=20000 friction=5 backlash=0
+  y_axis mass=10 position_gain=50 velocity_gain=20000 friction=5 backlash=0
+  start x=0 y=0
+
+  """
+
+test "--revised keeps CR LF, and ends an unfinished last line in LF" with scenarios {
+  head = "goal tolerance=0.02 min_feed=600 zone=25\n{tight_table}".replace("\n", "\r\n")
+  path = "line x=50 y=0 feed=6000#Außenkante\r\nline x=50 y=50 feed=6000"
+  new_path = "line x=25.000 y=0.000 feed=6000 #Außenkante\r\nline x=50.000 y=0.000 feed=600\r\n"
+    + "line x=50.000 y=25.000 feed=600\nline x=50.000 y=50.000 feed=6000\n"
+  stderr = """
+    FAILED: segment 1.2 (input line 6) is off by 0.0733 mm at 600 mm/min, and the tolerance is 0.0200 mm.
+    FAILED: segment 2.1 (input line 7) is off by 0.0733 mm at 600 mm/min, and the tolerance is 0.0200 mm.
+
+    """
+  expect_revised(head + path, CommandResult { exit_code: 1, stdout: head + new_path, stderr })
+}
+
+test "--revised gives back a job in which nothing is slowed" with scenarios {
+  input = "goal tolerance=0.2   min_feed=600 zone=0.1\n{tight_table}"
+    + "\tline y=0 x=50.0 feed=6000  \r\n\nline x=50 y=50 feed=6000 # end"
+  expect_revised(input, CommandResult { stdout: input })
+}
+
+test "--revised leaves the line of a failure that can't be slowed" with scenarios {
+  input = straight_job.replace("0.08", "0.2").replace("feed=6000", "feed=600")
+  stderr = """
+    FAILED: segment 1 (input line 6) is off by 0.1000 mm at 600 mm/min, and the tolerance is 0.0500 mm.
+
+    """
+  expect_revised(input, CommandResult { exit_code: 1, stdout: input, stderr })
+}
+
+test "--revised prints no job for input that can't be used" with scenarios {
+  input = "goal tolerance=0.02 min_feed=600\n{tight_table}"
+    + "line x=50 y=0 feed=6000\nline x=50 y=50 feed=0\n"
+  stderr = "contour: line 7: feed must be a whole number from 1 to 1000000\n"
+  expect_revised(input, CommandResult { exit_code: 2, stderr })
 }
 
 // Generated jobs lie on a grid of whole millimeters, so that where each segment ends can be worked

@@ -81,12 +81,14 @@ fn verdict(job: Job, after: Attempt) -> Text {
     result.bytes == after.offenders(job).flat_map(i => failure_line(job, after, numbers, i).bytes)
   }
 
-  failures = after.offenders(job)
-  if failures.is_empty() { return "Every segment is within {job.tolerance} mm.\n" }
+  if after.offenders(job).is_empty() { return "Every segment is within {job.tolerance} mm.\n" }
+  failure_lines(job, after)
+}
 
+pub fn failure_lines(job: Job, after: Attempt) -> Text {
   numbers = row_numbers(after.path)
   var text = ""
-  for i in failures { text.add(failure_line(job, after, numbers, i)) }
+  for i in after.offenders(job) { text.add(failure_line(job, after, numbers, i)) }
   text
 }
 

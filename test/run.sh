@@ -35,9 +35,22 @@ expect_exit 1 "$PROGRAM" < loose.job
 expect_text out 'FAILED: segment 1 (input line 6)'
 expect_text out 'FAILED: segment 2 (input line 7)'
 
+grep '^FAILED' out > failures
+expect_exit 1 "$PROGRAM" --revised loose.job
+expect_text out 'line x=50.000 y=50.000 feed=100'
+cmp err failures
+
+# A byte order mark, a comment in Latin-1 and an unfinished last line all come back.
+{ printf '\357\273\277'; sed 's/tolerance=0.05/tolerance=1/' corner.job; printf '# Tr\344ger'; } > good.job
+expect_exit 0 "$PROGRAM" --revised good.job
+cmp out good.job
+cat good.job | "$PROGRAM" --revised | cmp - good.job
+
 # Lost output outranks a failure, since the names of the failures are lost with it.
 if [ -w /dev/full ]; then
   expect_exit 3 sh -c '"$0" loose.job > /dev/full' "$PROGRAM"
+  expect_text err 'the output is incomplete'
+  expect_exit 3 sh -c '"$0" --revised loose.job > /dev/full' "$PROGRAM"
   expect_text err 'the output is incomplete'
 fi
 
