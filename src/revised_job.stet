@@ -1,18 +1,45 @@
 // Writes the job file again with its new feeds. It works on bytes, since a comment may be in any
 // encoding.
 import ./job { Segment }
-import ./report { coordinate }
+import ./job_file
+import ./report
 import ./revision { Revision }
+
+// How far rounding may move a row's end, in mm, before it's another path. NOTES.md asks about this.
+const max_shift = 0.01
+
+// The most decimals that a number gets. A sweep needs more, since the radius magnifies its
+// rounding.
+table Precision | length_places: Int | sweep_places: Int {
+  usual         | 3                  | 3
+  fine          | 9                  | 12
+}
 
 // `revised` is the revision of the job that `input` holds.
 pub fn rewrite(input: [u8], revised: Revision) -> List<u8> {
+  usual = with_new_lines(input, revised, :usual)
+  if reads_as(usual, revised.after.path) { usual } else { with_new_lines(input, revised, :fine) }
+}
+
+// This takes the whole job, since an arc passes on any shift of its start to the segment after it.
+fn reads_as(output: [u8], rows: [Segment]) -> Bool {
+  entered = job_file.parse(output) catch _ { return false }
+  for i, row in rows {
+    shift = entered.path[i].shape.point_at(1.0) - row.shape.point_at(1.0)
+    if shift.length() > max_shift { return false }
+  }
+
+  true
+}
+
+fn with_new_lines(input: [u8], revised: Revision, precision: Precision) -> List<u8> {
   slowed = revised.slowed_lines()
   rows = revised.after.path.group_by(row => row.line_number)
   var output = List<u8>()
   for index, line in input.split_inclusive('\n') {
     line_number = index + 1
     if slowed.has(line_number) {
-      output.extend(replacement(line, rows[line_number]))
+      output.extend(replacement(line, rows[line_number], precision))
     } else {
       output.extend(line)
     }
@@ -22,12 +49,12 @@ pub fn rewrite(input: [u8], revised: Revision) -> List<u8> {
 }
 
 // `line` includes its ending, if it has one.
-fn replacement(line: [u8], rows: [Segment]) -> List<u8> {
+fn replacement(line: [u8], rows: [Segment], precision: Precision) -> List<u8> {
   ending = if line.ends_with("\r\n") { "\r\n" } else { "\n" }
   comment = (line.strip_suffix(ending) else line).cut('#').1
   var output = List<u8>()
   for i, row in rows {
-    output.extend(row_text(row))
+    output.extend(row_text(row, precision))
     if i == 0 and comment is some(words) { output.extend(concat([" #", words])) }
     output.extend(ending)
   }
@@ -35,17 +62,25 @@ fn replacement(line: [u8], rows: [Segment]) -> List<u8> {
   output
 }
 
-fn row_text(row: Segment) -> Text {
+fn row_text(row: Segment, precision: Precision) -> Text {
+  places = precision.length_places
   match row.shape {
     :line(_) => {
       end = row.shape.point_at(1.0)
-      "line x={coordinate(end.x)} y={coordinate(end.y)} feed={row.feed}"
+      "line x={number(end.x, places)} y={number(end.y, places)} feed={row.feed}"
     }
     :arc(curve) => {
       // The trip through radians mustn't decide which way a sweep such as 2.8125° is rounded.
       degrees = curve.sweep.to_degrees().round_to(12)
-      "arc center_x={coordinate(curve.center.x)} center_y={coordinate(curve.center.y)} "
-        + "degrees={coordinate(degrees)} feed={row.feed}"
+      "arc center_x={number(curve.center.x, places)} center_y={number(curve.center.y, places)} "
+        + "degrees={number(degrees, precision.sweep_places)} feed={row.feed}"
     }
   }
+}
+
+// It looks like one of the table's coordinates, unless it has more to say in these places.
+fn number(value: F64, places: Int) -> Text {
+  text = value.to_fixed(places).without_trailing_zeros()
+  if text.cut('.').1 is some(decimals) and decimals.size > 3 { return text }
+  report.coordinate(value)
 }

@@ -80,3 +80,76 @@ test "a sweep that's halfway between two numbers is rounded away from zero, as a
       == "arc center_x=0.000 center_y=5.000 degrees={sign}{whole}.813 feed=500\n"
   }
 }
+
+test "a job gets more decimals only if three would move a row's end by over 0.01 mm" {
+  // These radii turn 0.0004° into 0.0098 mm and 0.0105 mm.
+  (radius, degrees) = each((1400, "1.000"), (1500, "1.0004"))
+  expect rewritten("arc center_x=-0 center_y={radius} degrees=1.0004 feed=900", [[500]])
+    == "arc center_x=0.000 center_y={radius}.000 degrees={degrees} feed=500\n"
+}
+
+test "all the new lines of such a job get the decimals that they need" {
+  path = "line x=1 y=0 feed=900\narc center_x=1 center_y=5000 degrees=-1 feed=900 # bow"
+  expect rewritten(path, [[500, 900, 500], [500, 900, 500]]) == """
+    line x=0.333333333 y=0.000 feed=500
+    line x=0.666666667 y=0.000 feed=900
+    line x=1.000 y=0.000 feed=500
+    arc center_x=1.000 center_y=5000.000 degrees=-0.333333333333 feed=500 # bow
+    arc center_x=1.000 center_y=5000.000 degrees=-0.333333333333 feed=900
+    arc center_x=1.000 center_y=5000.000 degrees=-0.333333333333 feed=500
+
+    """
+}
+
+test "rounding doesn't add up along a chain of arcs" {
+  (count, degrees) = each((2, "10.000"), (30, "10.0004"))
+  path = "arc center_x=0 center_y=100 degrees=10.0004 feed=900\n".repeat(count)
+  expect rewritten(path, List.filled(count, [500]))
+    == "arc center_x=0.000 center_y=100.000 degrees={degrees} feed=500\n".repeat(count)
+}
+
+test "rounding doesn't shrink a segment to nothing, even one that's kept" {
+  expect rewritten("arc center_x=0 center_y=1000 degrees=-0.0004 feed=900", [[500]])
+    == "arc center_x=0.000 center_y=1000.000 degrees=-0.0004 feed=500\n"
+  expect rewritten("line x=1.0006 y=0 feed=900\nline x=1.0016 y=0 feed=900", [[500], [900]])
+    == "line x=1.0006 y=0.000 feed=500\nline x=1.0016 y=0 feed=900"
+}
+
+// With these, a generated coordinate is anything from a speck to 10 m.
+type Digits = Int where -9_999_999 <= it <= 9_999_999
+type Scale = Int where 0 <= it <= 6
+type Feeds = List<Feed> where 1 <= it.size <= 7
+
+data Move { x: Digits, y: Digits, scale: Scale, sweep: Digits?, feeds: Feeds }
+
+test "any path reads back as its rows" (moves: List<Move>) {
+  var input: Text = job_head, feeds = List<List<Feed>>()
+  for move in moves {
+    unit = 0.001 / 10.0.powi(move.scale)
+    (x, y) = (F64(move.x) * unit, F64(move.y) * unit)
+    line = if move.sweep is some(sweep) {
+      "arc center_x={x} center_y={y} degrees={F64(sweep) * 36e-6} feed=1000000\n"
+    } else {
+      "line x={x} y={y} feed=1000000\n"
+    }
+
+    // A segment that's too short would be refused.
+    job = job_file.parse(input + line) catch _ { continue }
+    input.add(line)
+
+    // As in any real revision, pieces are at least 0.1 mm long, and neighbors differ in feed.
+    length = job.path[feeds.size].shape.length()
+    var pieces = copy move.feeds.first_items((length / 0.1).to_int_clamped(1, 7))
+    pieces.dedup()
+    feeds.push(pieces)
+  }
+
+  if feeds.is_empty() { return }
+  revised = revision_of(input, feeds)
+  entered = job_file.parse(rewrite(input, revised)).path
+  expect entered.size == revised.after.path.size
+  for i, row in revised.after.path {
+    expect entered[i].feed == row.feed and (entered[i].shape is :arc(_)) == (row.shape is :arc(_))
+    expect (entered[i].shape.point_at(1.0) - row.shape.point_at(1.0)).length() <= 0.01
+  }
+}
