@@ -648,3 +648,47 @@ test "a corner after a divided arc may have its speed rounded the other way" wit
 
   expect_zoned_rules(steps, :coarse)
 }
+
+test "--revised prints the table's rows in place of each slowed segment" (steps: Steps, zone: Zone?)
+    with scenarios {
+  set_time_limit(120s)
+  drawing = draw(steps, steps.map(step => step.speed.feed))
+  goal = if zone is some(size) { "goal zone={size.millimeters}" } else { "goal" }
+  input = drawing.text.replace("goal", goal)
+  path = job_file.parse(input).path
+  with_tool(() => {
+    plain = run_command("", input: input)
+    rows = plain.stdout.cut_text("\n\n").0.lines()[1..].map(line => cells(line))
+    var lines = input.lines().map(line => "{line}\n")
+    for i, pieces in rows.chunks_by(row => "{row[0].cut('.').0}") {
+      if pieces.all(row => row[6] == row[4]) { continue }
+      step = zone?.millimeters else path[i].shape.length()
+      lines[drawing.segments[i].line_number - 1] = copied_by_hand(pieces, path[i].shape, step)
+    }
+
+    failures = plain.stdout.split_inclusive('\n').filter(line => line.starts_with("FAILED"))
+    expect run_command("--revised", input: input) == CommandResult {
+      exit_code: plain.exit_code,
+      stdout: lines.join(""),
+      stderr: failures.join(""),
+    }
+  })
+}
+
+// Returns the lines for one segment's rows of the table. An arc's center is on the grid.
+fn copied_by_hand(rows: [List<Text>], shape: Shape, zone: F64) -> Text {
+  var text = "", from = 0.0
+  for row in rows {
+    until = end_of_row(row, shape, zone, from)
+    text.add(match shape {
+      :line(_) => "line x={row[2]} y={row[3]}"
+      :arc(curve) => "arc center_x={curve.center.x}.000 center_y={curve.center.y}.000 "
+        + "degrees={(curve.sweep.to_degrees() * (until - from)).round_to(9).to_fixed(3)}"
+    })
+
+    text.add(" feed={row[6]}\n")
+    from = until
+  }
+
+  text
+}

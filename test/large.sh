@@ -66,3 +66,16 @@ check_zoned sheet
 # Two sides of 200,000 steps each.
 printf 'line x=20000 y=0 feed=6000\nline x=20000 y=20000 feed=6000\n' > long_sides
 check_zoned long_sides
+
+# With --revised, each of the table's rows has one line, of its shape and at its new feed.
+check_revised() {
+  sed 's/^goal/goal zone=1/' head.job | cat - "$1" > zoned.job
+  timeout 120 "$PROGRAM" zoned.job > out
+  timeout 120 "$PROGRAM" --revised zoned.job > revised.job
+  awk '$1 ~ /^[0-9.]+$/ { print $2, "feed=" $7 }' out > rows
+  awk '$1 == "line" || $1 == "arc" { print $1, $NF }' revised.job | cmp - rows
+}
+
+head -n 120 sheet > two_rows
+check_revised two_rows
+check_revised wave
