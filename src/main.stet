@@ -1,6 +1,7 @@
 import cli
 import io
 import system
+import ./job { Job }
 import ./job_file
 import ./report
 import ./revised_job
@@ -24,28 +25,52 @@ fn report_error(exit_code: u8, message: Str) -> u8 {
 }
 
 fn main() -> u8 {
-  claim before zones.revise(given) {
-    last job_file.parse(_) returned job and identical(given, job)
-  }
+  claim every run_job(_) returned exit_code { result == exit_code }
 
-  claim after job_file.parse(_) returned _ { zones.revise called }
+  options = cli.read<Options>("contour") catch e { return cli.report(e) }
+  run_job(options)
+}
 
-  // Unless the output is lost, it's the report of that revision, and the exit code is 1 if any
-  // row is out of tolerance and otherwise 0.
+// The claims below name this and not `job_file.parse`, which also reads the revised job back.
+fn read_job(input: [u8]) -> Job {
+  claim if succeeds { identical(result, job_file.parse(input)) }
+
+  job_file.parse(input)
+}
+
+fn run_job(options: Options) -> u8 {
+  claim before zones.revise(given) { last read_job(_) returned job and identical(given, job) }
+
+  claim after read_job(_) returned _ { zones.revise called }
+
+  // Unless the output is lost, the exit code is 1 if any row is out of tolerance and otherwise 0.
   claim if result != 3 {
     every zones.revise(job) returned revised {
       has_failure = revised.after.outcome.errors.any(error => error > job.tolerance)
       result == (if has_failure { 1 } else { 0 })
-        and io.printed() == report.describe(job, revised).bytes
     }
   }
 
-  options = cli.read<Options>("contour") catch e { return cli.report(e) }
+  // The output is then the report of that revision. With --revised it's the input with that
+  // revision's feeds, and the failure lines go to standard error.
+  claim if result != 3 {
+    every read_job(input) returned job {
+      revised = zones.revise(job)
+      if options.revised {
+        io.printed() == revised_job.rewrite(input, revised)
+          and Stderr.write.calls.flat_map(call => call.args.bytes)
+            == report.failure_lines(job, revised.after).bytes
+      } else {
+        io.printed() == report.describe(job, revised).bytes
+      }
+    }
+  }
+
   input = (io.reader_or_stdin(options.job?.path()).read_all()) catch e {
     return report_error(bad_input, "{e}")
   }
 
-  job = job_file.parse(input) catch mistake {
+  job = read_job(input) catch mistake {
     place = if mistake.line_number is some(number) { "line {number}: " } else { "" }
     return report_error(bad_input, place + mistake.message)
   }
@@ -64,5 +89,11 @@ fn main() -> u8 {
   // If these lines are lost, the job is still whole, and the exit code still tells of a failure.
   if options.revised { _ = Stderr.write(report.failure_lines(job, revised.after)) }
 
-  if revised.after.offenders(job).is_empty() { 0 } else { out_of_tolerance }
+  failures = revised.after.offenders(job)
+  prove every i, error in revised.after.outcome.errors {
+    failures.has(i) == (error > job.tolerance)
+  }
+
+  prove if failures.first() is some(first) { failures.has(first) }
+  if failures.is_empty() { 0 } else { out_of_tolerance }
 }

@@ -86,6 +86,9 @@ fn verdict(job: Job, after: Attempt) -> Text {
 }
 
 pub fn failure_lines(job: Job, after: Attempt) -> Text {
+  spec names = row_numbers(after.path)
+  claim result.bytes == after.offenders(job).flat_map(i => failure_line(job, after, names, i).bytes)
+
   numbers = row_numbers(after.path)
   var text = ""
   for i in after.offenders(job) { text.add(failure_line(job, after, numbers, i)) }

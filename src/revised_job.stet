@@ -15,8 +15,24 @@ table Precision | length_places: Int | sweep_places: Int {
   fine          | 9                  | 12
 }
 
+// What's printed for the input line at this index.
+spec fn printed_line(lines: [[u8]], index: Int, revised: Revision, precision: Precision) -> [u8] {
+  line = lines.get(index) else return []
+  if not revised.slows_line(index + 1) { return line }
+  replacement(line, revised.after.path.filter(row => row.line_number == index + 1), precision)
+}
+
+spec fn printed_job(lines: [[u8]], revised: Revision, precision: Precision) -> [u8] {
+  range_list(0, lines.size).flat_map(index => printed_line(lines, index, revised, precision))
+}
+
 // `revised` is the revision of the job that `input` holds.
 pub fn rewrite(input: [u8], revised: Revision) -> List<u8> {
+  claim any precision: Precision { result == printed_job(lines_of(input), revised, precision) }
+
+  // A job in which nothing is slowed comes back byte for byte.
+  claim if every line_number: Int { not revised.slows_line(line_number) } { result == input }
+
   usual = with_new_lines(input, revised, :usual)
   if reads_as(usual, revised.after.path) { usual } else { with_new_lines(input, revised, :fine) }
 }
@@ -33,10 +49,20 @@ fn reads_as(output: [u8], rows: [Segment]) -> Bool {
 }
 
 fn with_new_lines(input: [u8], revised: Revision, precision: Precision) -> List<u8> {
+  claim result == printed_job(lines_of(input), revised, precision)
+  claim if every line_number: Int { not revised.slows_line(line_number) } { result == input }
+
   slowed = revised.slowed_lines()
   rows = revised.after.path.group_by(row => row.line_number)
+  lines = lines_of(input)
   var output = List<u8>()
-  for index, line in input.split_inclusive('\n') {
+  for index, line in lines {
+    invariant output
+      == range_list(0, index).flat_map(done => printed_line(lines, done, revised, precision))
+    invariant if every line_number: Int { not revised.slows_line(line_number) } {
+      output == lines[..index].flat_map(done => done)
+    }
+
     line_number = index + 1
     if slowed.has(line_number) {
       output.extend(replacement(line, rows[line_number], precision))
@@ -46,6 +72,30 @@ fn with_new_lines(input: [u8], revised: Revision, precision: Precision) -> List<
   }
 
   output
+}
+
+// Each line keeps its ending. `split_inclusive` does the same, but doesn't claim that no byte is
+// lost.
+fn lines_of(input: [u8]) -> List<[u8]> {
+  claim result.flat_map(line => line) == input
+  claim every i, line in result {
+    line.find('\n') == line.size - 1 or (i == result.size - 1 and not line.has('\n'))
+  }
+
+  var lines = List<[u8]>(), from = 0
+  while from < input.size {
+    invariant 0 <= from <= input.size, lines.flat_map(line => line) == input[..from]
+    invariant every i, line in lines {
+      line.find('\n') == line.size - 1
+        or (from == input.size and i == lines.size - 1 and not line.has('\n'))
+    }
+
+    until = if input[from..].find('\n') is some(at) { from + at + 1 } else { input.size }
+    lines.push(input[from..until])
+    from = until
+  }
+
+  lines
 }
 
 // `line` includes its ending, if it has one.

@@ -75,8 +75,17 @@ pub fn Revision.is_slowed(self, index: Int) -> Bool {
   @after.path[index].feed < @before.path[index].feed
 }
 
+// Whether any row from this input line is below its programmed feed.
+pub spec fn Revision.slows_line(self, line_number: Int) -> Bool {
+  any i, row in @after.path {
+    row.line_number == line_number and @before.path.get(i) is some(was) and row.feed < was.feed
+  }
+}
+
 // Returns the input line of each segment that has a slowed row.
 pub fn Revision.slowed_lines(self) -> Set<Int> {
+  claim every line_number: Int { result.has(line_number) == @slows_line(line_number) }
+
   var line_numbers = Set<Int>()
   for i, row in @after.path {
     if @is_slowed(i) { line_numbers.add(row.line_number) }
