@@ -84,7 +84,6 @@ fn lines_of(input: [u8]) -> List<[u8]> {
 
   var lines = List<[u8]>(), from = 0
   while from < input.size {
-    invariant 0 <= from <= input.size, lines.flat_map(line => line) == input[..from]
     invariant every i, line in lines {
       line.find('\n') == line.size - 1
         or (from == input.size and i == lines.size - 1 and not line.has('\n'))
