@@ -6,6 +6,9 @@
   moves no row's end by more than 0.01 mm is taken as the same path. If it would move one further, as on
   an arc with a radius of some meters, or make a job that's refused, that job's new lines get more
   decimals. Is 0.01 mm the right limit?
+- **Must the printed job pass as it stands when it's run again?** Taken as no, since the ticket fixes
+  both its feeds and its three decimals, and rule 6 is about the rows before rounding. Of 400 random
+  jobs, 39 had something slowed again, and none that had passed failed. An error moved by up to 0.004 mm.
 
 ## Rules that must always hold
 

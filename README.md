@@ -59,6 +59,33 @@ neighbors allow.
 The run takes up to about four times as long as without `zone`, or a tenth of a second longer if
 that's more.
 
+## The job with its new feeds
+
+    tmp/main --revised examples/bracket.job > slower.job
+
+This prints your job file in place of the table and all that's below it. Any failure lines go to
+standard error, and the exit code is the same. Input that can't be used prints no job. Save it under
+another name, since the shell empties the file after `>` before the job is read.
+
+Every line comes back byte for byte, except that of a slowed segment. That's replaced by a line for each
+of its rows, at the row's new feed:
+
+```
+line  x=103 y=100                             feed=6000
+arc center_x=103.000 center_y=97.000 degrees=90.000 feed=2961
+line x=100.000 y=60.000 feed=1730
+line  x=0 y=60                                feed=6000
+```
+
+Its comment follows the first new line. Each ends as it did, in LF or CR LF, or in LF if it had no ending.
+
+The new numbers have three decimals. If that would move any row's end by over 0.01 mm, as it can on an
+arc with a radius of some meters, or make a segment too short to be accepted, that job's new lines get up
+to 9 decimals, and 12 for a sweep.
+
+The errors are those of the rows before rounding, and the feeds leave no margin. So if you run the
+printed job, its errors may differ a little, and some segments may be slowed again.
+
 ## The job file
 
 [examples/bracket.job](examples/bracket.job) is one to start from. Each line is a keyword and some
@@ -111,7 +138,7 @@ time. Time runs out most often when nearly every segment fails, since the first 
 
 These hold for every job on which the command finishes. "Error" means the error that the simulation
 reports, and that this is the right number is only tested. With `zone`, read "piece" for "segment" from
-Failures on.
+Failures to Room to brake.
 
 - **The path.** The revised path has the same segments as the job that was read, in the same order and
   shape. No feed is raised, or lowered past the minimum.
@@ -130,7 +157,8 @@ Failures on.
   cycle time. That it wins anything is only tested.
 - **Failures.** Every segment ends up within tolerance, or at or below the minimum feed. Unless the
   output is lost, it ends with a line for each segment that's out of tolerance, and the exit code is 1
-  if there is one and 0 if not. The wording of those lines, and the table above them, are only tested.
+  if there is one and 0 if not. With `--revised`, the exit code is the same, and those lines are sent to
+  standard error. Their wording, and the table, are only tested.
 - **The errors and cycle times** come from simulating exactly the segments that are shown, at the
   programmed feeds and at the new ones. Each time is when that plan ends.
 - **Room to brake.** The planned entry, peak and exit speeds are within each segment's feed. They start
@@ -141,12 +169,17 @@ Failures on.
   part in a million for rounding. The proof takes a shape's length and directions as given, and stops
   at these speeds. Turning them into positions is only tested. Each joint is limited by itself, so a
   curve that's entered as many short lines may be taken faster than the acceleration allows.
+- **The printed job.** With `--revised`, the output is the input's lines in order, and each is unchanged
+  unless a slowed row has its line number. So a job in which nothing is slowed comes back byte for byte.
+  That rows have the right line numbers, and what the new lines say, are only tested.
 
 ## What's only tested
 
 - Reading the job and printing the table. On generated jobs, every cell is compared with the text that
   was entered and with a new simulation of the printed feeds. With `zone`, each row is entered
   again as a segment for that. Exit codes 2 and 3 have examples.
+- That the printed job has one line for each row, at its new feed. On generated jobs, it's compared with
+  the table, and generated paths are read back and compared with their rows.
 - Lengths, directions and distances of lines and arcs.
 - That the commanded positions keep to the feed, the acceleration and the corner jump, and that
   look-ahead brakes no more than it has to. Both are tried on generated paths, and corners on a range
@@ -169,3 +202,6 @@ Failures on.
 Indexes, whole-number arithmetic and the range of each feed are checked wherever the compiler can't
 prove them, and so is that each error is a finite number. If one of those checks fails, the command
 stops with exit code 101 and prints no feeds.
+
+With `--revised`, a job is only printed with three decimals once it has been read back, and each row's
+end found within 0.01 mm. One with more decimals isn't read back.
