@@ -136,42 +136,45 @@ time. Time runs out most often when nearly every segment fails, since the first 
 
 ## What's proved
 
-These hold for every job on which the command finishes. "Error" means the error that the simulation
-reports, and that this is the right number is only tested. With `zone`, read "piece" for "segment" from
-Failures to Room to brake.
+These hold for every job that the command accepts and finishes. A row is a whole segment, or with `zone`
+a piece of one. "Error" means the error that the simulation reports, and that this is the right number is
+only tested.
 
-- **The path.** The revised path has the same segments as the job that was read, in the same order and
-  shape. No feed is raised, or lowered past the minimum.
+The proofs about shapes, errors, times and speeds are for the exact rows, before they're rounded for
+printing. They don't cover cutting the job that `--revised` prints. That can be well out of tolerance
+though the exit code was 0, so run it through the command and read its `error` column before you cut it.
+
+- **The path.** The rows follow the segments that were read, in the same order and shape. No feed is
+  raised, or lowered past the minimum.
 - **Pieces.** With `zone`, each segment's pieces are all of its steps, in order, with no gap or overlap,
   and neighbors differ in feed. Counting the steps, and turning them into a line or an arc, are only
   tested. A job that's all within tolerance, or has no segment of two steps, gets the answer for whole
   segments.
 - **Zones cost nothing.** The cycle time is no longer than for whole segments, and a piece only fails
-  if its whole segment did. A piece is only slowed if its whole segment was, or if a piece of that
-  segment was out of tolerance in one of the simulations that were run. That zones win anything is
-  only tested.
-- **Slowing.** In the answer for whole segments, one only ends up slower if, in one of the simulations
-  that were run, it was out of tolerance at its programmed feed. Its neighbors may have had lower feeds
-  in that one. A job that's all within tolerance is unchanged.
+  if its whole segment did. That zones win anything is only tested.
+- **Slowing.** A job that's all within tolerance is unchanged. A whole segment is only slowed if it was
+  out of tolerance at its programmed feed in one of the simulations that were run. A piece is only slowed
+  if some part of its segment was out of tolerance in one of them. The cause may be a neighbor that had
+  just been slowed, so slowing can spread far along a path that was within tolerance there.
 - **Giving feed back** puts no segment out of tolerance that was within it, and never lengthens the
   cycle time. That it wins anything is only tested.
-- **Failures.** Every segment ends up within tolerance, or at or below the minimum feed. Unless the
-  output is lost, it ends with a line for each segment that's out of tolerance, and the exit code is 1
-  if there is one and 0 if not. With `--revised`, the exit code is the same, and those lines are sent to
-  standard error. Their wording, and the table, are only tested.
-- **The errors and cycle times** come from simulating exactly the segments that are shown, at the
-  programmed feeds and at the new ones. Each time is when that plan ends.
-- **Room to brake.** The planned entry, peak and exit speeds are within each segment's feed. They start
-  and end at rest, and agree at each joint. Each segment is long enough to climb and then to brake at
+- **Failures.** Every row ends up within tolerance, or at or below the minimum feed. If the output can be
+  written, it ends with a line for each row that's out of tolerance, and the exit code is 1 if there is
+  one and 0 if not. With `--revised`, the exit code is the same, and those lines are sent to standard
+  error. What those lines and the table say, including their numbers, is only tested.
+- **The errors and cycle times** come from simulating the rows, at the programmed feeds and at the new
+  ones. Each time is when that plan ends.
+- **Room to brake.** The planned entry, peak and exit speeds are within each row's feed. They start
+  and end at rest, and agree at each joint. Each row is long enough to speed up and then to brake at
   the planner's acceleration, no arc is too tight for its speed, and the velocity jumps by no more than
   `corner_jump` at any joint that turns by over 0.001 radians.
   [src/physics.stet](src/physics.stet) states those three limits apart from the planner, and allows a
   part in a million for rounding. The proof takes a shape's length and directions as given, and stops
-  at these speeds. Turning them into positions is only tested. Each joint is limited by itself, so a
-  curve that's entered as many short lines may be taken faster than the acceleration allows.
-- **The printed job.** With `--revised`, the output is the input's lines in order, and each is unchanged
-  unless a slowed row has its line number. So a job in which nothing is slowed comes back byte for byte.
-  That rows have the right line numbers, and what the new lines say, are only tested.
+  at these speeds. Turning them into times and positions is only tested. Each joint is limited by itself,
+  so a curve that's entered as many short lines may be taken faster than the acceleration allows.
+- **The printed job.** With `--revised`, your lines come back in order, and only those that a slowed row
+  came from are replaced. So a job in which nothing is slowed comes back byte for byte. Keeping track of
+  which line a row came from, and what's printed in its place, are only tested.
 
 ## What's only tested
 
