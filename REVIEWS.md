@@ -101,3 +101,86 @@ README.md or NOTES.md allows each of these, so they aren't counted as bugs. Each
 - **Size:** 200,000 short lines on the bracket's machine took 10 s. The longest line along an axis, 2 km,
   at the top feed with `zone=0.1`, took 201 s and was slowed only at its corner. Without `zone` it took
   190 s, for 22 hours of cutting.
+
+## 2027-01-08, second review, of commit 913fa45
+
+This looked mostly at the choice of feeds, and at the errors with friction and backlash. Two more bugs
+were found. Both are rare, and cost cycle time but not accuracy. The program wasn't changed, so bugs 1
+and 2 still stand.
+
+### Bug 3: a line is left at the minimum feed, though its programmed feed does no harm
+
+    goal tolerance=0.03 min_feed=500
+    planner acceleration=5000 corner_jump=300
+    x_axis mass=25 position_gain=50 velocity_gain=15000 feedforward=1 friction=60 backlash=0.02
+    y_axis mass=10 position_gain=50 velocity_gain=4000 feedforward=1 friction=5 backlash=0
+    start x=0 y=0
+    line x=-8 y=5 feed=6000
+    line x=-18 y=5 feed=6000
+    line x=82 y=5 feed=6000
+    line x=132 y=5 feed=6000
+
+**The right answer** leaves segment 3 at 6000, since SPEC.md lowers the feed "only where the tool strays
+too far". Enter the command's own answer with just that feed put back: 1911, 6000, 6000, 6000. It passes
+with nothing slowed, in **1.938 s**. README.md says that feeds "may not be the fastest", but also that
+each segment that would gain is, last of all, "tried once more at its programmed feed".
+
+**What it did.** It gave 1911, 6000, **500**, 6000, for a cycle time of **12.938 s** (was 1.750 s), and
+exited with 0. Segment 3's error is 0.0105 mm at either feed.
+
+On this machine, 26 of 66 such out-and-back paths that passed with something slowed had the fault. None
+of 1,265 on other machines or goals did, and of 416 random jobs of 20 segments or more, one did.
+
+### Bug 4: with `zone`, all of a 300 mm line is slowed for one corner
+
+    goal tolerance=0.03 min_feed=100 zone=0.5
+    planner acceleration=2000 corner_jump=300
+    x_axis mass=80 position_gain=70 velocity_gain=16000 integral_gain=1280000 feedforward=0.7 friction=25 viscous_friction=200 backlash=0.02
+    y_axis mass=10 position_gain=70 velocity_gain=6000 integral_gain=480000 feedforward=0.7 friction=25 viscous_friction=200 backlash=0
+    start x=0 y=0
+    line x=-1 y=0 feed=6000
+    line x=-1 y=300 feed=6000
+    line x=4 y=300 feed=6000
+
+**The right answer** slows just the end of segment 2, and takes about **3.3 s**, as the command finds with
+a `zone` of 0.1, 0.2, 0.4 or 2. NOTES.md says that steps get their programmed feed back if that saves
+over 0.002 s. Entering the last 2 mm at 900 passes in 3.298 s. Even with no feed below the command's
+own, giving 6000 back from y=60 to y=240 passes, in 9.217 s.
+
+**What it did.** It left segment 2 as one row at 995, for a cycle time of **18.237 s** (was 3.188 s), which
+is the answer without `zone`, and exited with 0. `zone=1` does the same. This isn't the settled limit on
+the search's time, since a copy that may take 100 times as long gave the same answer.
+
+With other lengths from 20 to 1000 mm and a `zone` of 0.5, 1 or 2, 6 of 297 jobs took 2.9 to 5.7 times
+their old cycle time. On the bracket's machine and goal, none did.
+
+### For the owner to decide
+
+README.md or NOTES.md allows each of these, or doesn't rule it out. Each could hurt a user.
+
+- **May a job fail that passes at a tighter tolerance?** Keep the bracket's goal, machine and start, and
+  cut lines to (50, 0), (49.8, 0.05) and (100, 0) at 6000. Segment 2 is `FAILED` at 0.1045 mm against 0.05,
+  but with `tolerance=0.04` or 0.03 the job passes. NOTES.md says that a segment isn't slowed to save the
+  next one, but the engineer will think that the part can't be cut. Of 323 failing jobs of simple
+  parts, 15 passed with every feed at the minimum.
+- **Should a German thousands point be refused, as a comma is?** On the bracket, `integral_gain=800.000` is
+  read as 800, and gives 16.356 s in place of 7.008 s. `acceleration=2.000` is read as 2, so nothing is
+  slowed and the exit code is 0, though those feeds are 0.0977 mm off at 2000.
+- **Should a tiny arc be measured at more points?** A circle of radius 0.1 passed at 0.0999 mm against
+  0.1, where a separate model has the tool miss it by 0.1125 mm. README.md names this gap.
+
+### What else was tried, with no bug found
+
+- **A separate model** of the planner and the axes, with friction, backlash and both kinds of feedback. It
+  cut 2,407 passing jobs at their new feeds, among them retraced lines, repeated circles and tiny loops.
+  Cycle times agreed to 0.002 s, and the tool never strayed over 0.0005 mm past the tolerance, even in 2 s
+  more at the end. Only two jobs, both with tiny arcs, missed a point by over 1.03 times the tolerance.
+- **12,000 jobs with extreme numbers,** such as nearly unstable gains, feeds of 1 and 1,000,000, lengths of
+  0.001 mm and a start 900 m out. 2,037 were refused, none panicked or took 10 s, and each job that
+  `--revised` printed was accepted.
+- **Run time with `zone`,** on 3,900 jobs. None took both over five times as long and over 0.3 s more.
+- **Sheets** on the bracket's machine. The time for stairs, holes and waves grew about in step with their
+  size, up to 16,000 segments. 8,000 holes, which cut for an hour, took 138 s. A random path took 15 s for
+  1,000 segments and 90 s for 4,000, and one of 16,000 was stopped after 280 s.
+- **Numbers and arguments:** `5e-2`, `.05`, `+6000`, `6_000`, `0x10`, a huge tolerance, a no-break space, a
+  terminal escape in a keyword, two files, a repeated or shortened option, and a closed standard input.
