@@ -402,6 +402,53 @@ test "--revised keeps CR LF, and ends an unfinished last line in LF" with scenar
   expect_revised(head + path, CommandResult { exit_code: 1, stdout: head + new_path, stderr })
 }
 
+test "--revised prints a piece's end to 9 decimals" with scenarios {
+  head = "goal tolerance=0.02 min_feed=600 zone=15\n{tight_table}"
+  rest = "line x=54 y=22 feed=600\nline x=62 y=16 feed=3000\n"
+  pieces = "line x=20.000 y=26.666666667 feed=6000\nline x=30.000 y=40.000 feed=600\n"
+  expect_failing_job(head + "line x=30 y=40 feed=6000\n" + rest, head + pieces + rest)
+}
+
+test "--revised prints a piece's sweep to 12 decimals" with scenarios {
+  head = """
+    goal tolerance=0.03 min_feed=1200 zone=8.9
+    planner acceleration=1000
+    x_axis mass=10 position_gain=50 velocity_gain=20000 friction=5 backlash=0.2 feedback=scale
+    y_axis mass=10 position_gain=50 velocity_gain=20000 friction=5 backlash=0
+    start x=0 y=0
+
+    """
+  pieces = """
+    arc center_x=0.000 center_y=-20.000 degrees=-77.142857142857 feed=2000
+    arc center_x=0.000 center_y=-20.000 degrees=-25.714285714286 feed=1200
+    arc center_x=0.000 center_y=-20.000 degrees=-77.142857142857 feed=2000
+
+    """
+  expect_failing_job(head + "arc center_x=0 center_y=-20 degrees=-180 feed=2000\n", head + pieces)
+}
+
+test "--revised keeps the decimals that were entered, and never prints -0.000" with scenarios {
+  head = "goal tolerance=0.02 min_feed=600\n{tight_table}"
+  path = """
+    line x=20.0004 y=-0.0000000001 feed=6000 # edge
+    arc center_x=0.00025 center_y=0 degrees=30.00049 feed=6000
+
+    """
+  new_path = """
+    line x=20.0004 y=0.000 feed=600 # edge
+    arc center_x=0.00025 center_y=0.000 degrees=30.00049 feed=600
+
+    """
+  expect_failing_job(head + path, head + new_path)
+}
+
+fn expect_failing_job(input: Str, printed: Str) {
+  with_tool(() => {
+    run = run_command("--revised", input: input)
+    expect run.stdout == printed and run.exit_code == 1 and run.stderr.starts_with("FAILED")
+  })
+}
+
 test "--revised gives back a job in which nothing is slowed" with scenarios {
   input = "goal tolerance=0.2   min_feed=600 zone=0.1\n{tight_table}"
     + "\tline y=0 x=50.0 feed=6000  \r\n\nline x=50 y=50 feed=6000 # end"

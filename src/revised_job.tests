@@ -3,6 +3,7 @@ import ./job_file
 import ./revision { Attempt }
 import ./samples { job_head }
 import ./simulation { Outcome }
+import ./zones
 
 // Divides each of the job's segments into equal rows, one for each of its new feeds.
 fn revision_of(input: [u8], feeds: [List<Feed>]) -> Revision {
@@ -152,4 +153,39 @@ test "any path reads back as its rows" (moves: List<Move>) {
     expect entered[i].feed == row.feed and (entered[i].shape is :arc(_)) == (row.shape is :arc(_))
     expect (entered[i].shape.point_at(1.0) - row.shape.point_at(1.0)).length() <= 0.01
   }
+}
+
+// Cuts the printed job at its own feeds. Its path, cycle time and errors have to be the table's, to
+// within one in the last digit that the table shows.
+fn expect_cuts_as_checked(input: Str) {
+  job = job_file.parse(input)
+  revised = zones.revise(job)
+  entered = job_file.parse(rewrite(input, revised)).path
+  outcome = simulation.cut(job.machine, entered)
+  expect entered.size == revised.after.path.size
+  expect outcome.seconds.is_near(revised.after.outcome.seconds, 0.001)
+  for i, row in revised.after.path {
+    expect (entered[i].shape.point_at(1.0) - row.shape.point_at(1.0)).length() <= 0.001
+    expect (outcome.errors[i].units - revised.after.outcome.errors[i].units).abs() <= 1
+  }
+}
+
+// With no `corner_jump`, the least kink that counts as a corner is a full stop.
+const stopping_table = """
+  planner acceleration=2000
+  x_axis mass=80 position_gain=50 velocity_gain=16000 integral_gain=480000 feedforward=1 friction=25 backlash=0.02
+  y_axis mass=25 position_gain=50 velocity_gain=5000 integral_gain=150000 feedforward=1 friction=5 backlash=0.02
+  start x=0 y=0
+
+  """
+
+test "a short piece of a diagonal isn't printed with a kink" {
+  goal = "goal tolerance=0.03 min_feed=500 zone=0.2\n"
+  expect_cuts_as_checked(goal + stopping_table + "line x=-18 y=2 feed=6000\nline x=3 y=7 feed=6000")
+}
+
+test "a divided circle comes back closed" {
+  input = job_head + "arc center_x=0 center_y=150 degrees=360 feed=900"
+  output = rewrite(input, revision_of(input, [[500, 900, 500, 900, 500, 900, 500]]))
+  expect job_file.parse(output).path[6].shape.point_at(1.0).length() < 1e-9
 }
