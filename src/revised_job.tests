@@ -1,3 +1,4 @@
+import vectors { vec2 }
 import ./job { Feed }
 import ./job_file
 import ./revision { Attempt }
@@ -151,7 +152,7 @@ test "any path reads back as its rows" (moves: List<Move>) {
   expect entered.size == revised.after.path.size
   for i, row in revised.after.path {
     expect entered[i].feed == row.feed and (entered[i].shape is :arc(_)) == (row.shape is :arc(_))
-    expect (entered[i].shape.point_at(1.0) - row.shape.point_at(1.0)).length() <= 0.01
+    expect (entered[i].shape.point_at(1.0) - row.shape.point_at(1.0)).length() <= 1e-6
   }
 }
 
@@ -188,4 +189,50 @@ test "a divided circle comes back closed" {
   input = job_head + "arc center_x=0 center_y=150 degrees=360 feed=900"
   output = rewrite(input, revision_of(input, [[500, 900, 500, 900, 500, 900, 500]]))
   expect job_file.parse(output).path[6].shape.point_at(1.0).length() < 1e-9
+}
+
+type Tenths = Int where -60 <= it <= 60
+type Sevenths = Int where -14 <= it <= 14 and it != 0
+type ZoneTenths = Int where 1 <= it <= 15
+
+// The offset leads to a line's end or an arc's center. Dividing it by 7 gives numbers that no
+// decimals can hold.
+data Cut { right: Tenths, up: Tenths, half_turns: Sevenths?, is_divided: Bool }
+  where right != 0 or up != 0
+
+type Cuts = List<Cut> where 1 <= it.size <= 3
+
+test "any printed job cuts as it was checked" (cuts: Cuts, zone: ZoneTenths?) {
+  set_time_limit(120s)
+  var input = "goal tolerance=0.03 min_feed=800", at = vec2(0.0, 0.0)
+  if zone is some(tenths) { input.add(" zone={F64(tenths) / 10.0}") }
+  input.add("\n" + stopping_table)
+  for Cut { right, up, half_turns, is_divided } in cuts {
+    to = at + vec2(F64(right), F64(up)) / (if is_divided { 7.0 } else { 10.0 })
+    input.add(
+      if half_turns is some(sevenths) {
+        "arc center_x={to.x} center_y={to.y} degrees={F64(sevenths) * 180.0 / 7.0} feed=6000\n"
+      } else {
+        "line x={to.x} y={to.y} feed=6000\n"
+      }
+    )
+
+    at = job_file.parse(input).path.last()?.shape.point_at(1.0) else panic("it has a segment")
+  }
+
+  expect_cuts_as_checked(input)
+}
+
+// Here even the ninth decimal can decide whether the tool stops. Along an axis, a drawing in whole
+// micrometers has such joints wherever a line rises by one in 1 mm.
+test "a joint that's all but a corner is the same in the printed job" {
+  set_time_limit(120s)
+  length = each(1.0, 2.0, 3.0)
+  (zone, rise) =
+    each((" zone=0.14", 0.001), (" zone=0.3", 0.001), ("", 0.001_000_000_45), ("", 0.001_000_000_3))
+
+  expect_cuts_as_checked(
+    "goal tolerance=0.03 min_feed=500{zone}\n{stopping_table}line x=10 y=0 feed=6000\n"
+      + "line x={10.0 + length} y={rise * length} feed=6000\nline x=12 y=5 feed=6000"
+  )
 }
