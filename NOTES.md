@@ -1,15 +1,5 @@
 # Notes
 
-## Open questions
-
-- **What if three decimals can't hold the path that `--revised` prints?** Rule 1 wins. Rounding that
-  moves no row's end by more than 0.01 mm is taken as the same path. If it would move one further, as on
-  an arc with a radius of some meters, or make a job that's refused, that job's new lines get more
-  decimals. Is 0.01 mm the right limit?
-- **Must the printed job pass as it stands when it's run again?** Taken as no, since the ticket fixes
-  both its feeds and its three decimals, and rule 6 is about the rows before rounding. Of 400 random
-  jobs, 39 had something slowed again, and none that had passed failed. An error moved by up to 0.004 mm.
-
 ## Rules that must always hold
 
 A row is a piece of a segment, or a whole segment that's in one piece.
@@ -30,6 +20,8 @@ A row is a piece of a segment, or a whole segment that's in one piece.
 8. The job that `--revised` prints has one `line` or `arc` for each row, at that row's new feed. Every
    line but a slowed segment's comes back byte for byte, so a job in which nothing is slowed does too.
 9. `--revised` changes what's printed, and never the feeds or the exit code.
+10. Cut at its own feeds, the printed job has the table's path, new cycle time and new errors, each to
+    within one in the last digit shown.
 
 ## Other rules
 
@@ -72,6 +64,8 @@ A row is a piece of a segment, or a whole segment that's in one piece.
 - Gains that make an axis unstable are refused, since no feed would help.
 - A length or a radius under 0.001 mm is refused, as is a number far outside any real table's range.
   The message gives the range.
+- Coordinates, and the ends of a line's pieces, are rounded to 9 decimals before they're cut, and sweeps
+  to 12. So what's checked is what `--revised` prints.
 - A number with a comma is refused, since 1,500 means different things in German and English.
 - A line ends at LF or CR LF. A CR alone doesn't end it, or its comment.
 - With `--revised`, a failure whose feed wasn't lowered keeps its line as it was.

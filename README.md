@@ -79,12 +79,11 @@ line  x=0 y=60                                feed=6000
 
 Its comment follows the first new line. Each ends as it did, in LF or CR LF, or in LF if it had no ending.
 
-The new numbers have three decimals. If that would move any row's end by over 0.01 mm, as it can on an
-arc with a radius of some meters, or make a segment too short to be accepted, that job's new lines get up
-to 9 decimals, and 12 for a sweep.
+The new numbers are rounded to 9 decimals, or 12 for a sweep, with no trailing zeros after the third.
 
-The errors are those of the rows before rounding, and the feeds leave no margin. So if you run the
-printed job, its errors may differ a little, and some segments may be slowed again.
+Cut at its own feeds, the printed job has the table's path, new cycle time and new errors, each to within
+one in the last digit shown. The feeds leave no margin, so if you run it through the command, that last
+digit may be enough to slow a segment again.
 
 ## The job file
 
@@ -140,9 +139,8 @@ These hold for every job that the command accepts and finishes. A row is a whole
 a piece of one. "Error" means the error that the simulation reports, and that this is the right number is
 only tested.
 
-The proofs about shapes, errors, times and speeds are for the exact rows, before they're rounded for
-printing. They don't cover cutting the job that `--revised` prints. That can be well out of tolerance
-though the exit code was 0, so run it through the command and read its `error` column before you cut it.
+The proofs about shapes, errors, times and speeds are for the rows. That the job which `--revised` prints
+cuts as they do is only tested.
 
 - **The path.** The rows follow the segments that were read, in the same order and shape. No feed is
   raised, or lowered past the minimum.
@@ -182,7 +180,8 @@ though the exit code was 0, so run it through the command and read its `error` c
   was entered and with a new simulation of the printed feeds. With `zone`, each row is entered
   again as a segment for that. Exit codes 2 and 3 have examples.
 - That the printed job has one line for each row, at its new feed. On generated jobs, it's compared with
-  the table, and generated paths are read back and compared with their rows.
+  the table, and generated paths are read back and compared with their rows. Generated jobs are also cut
+  as they're printed, and their ends, errors and cycle times compared with those of the rows.
 - Lengths, directions and distances of lines and arcs.
 - That the commanded positions keep to the feed, the acceleration and the corner jump, and that
   look-ahead brakes no more than it has to. Both are tried on generated paths, and corners on a range
@@ -205,6 +204,3 @@ though the exit code was 0, so run it through the command and read its `error` c
 Indexes, whole-number arithmetic and the range of each feed are checked wherever the compiler can't
 prove them, and so is that each error is a finite number. If one of those checks fails, the command
 stops with exit code 101 and prints no feeds.
-
-With `--revised`, a job is only printed with three decimals once it has been read back, and each row's
-end found within 0.01 mm. One with more decimals isn't read back.

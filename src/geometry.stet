@@ -4,12 +4,22 @@ import vectors { Vec2, vec2 }
 
 pub type Point = Vec2<F64>
 
+// The decimals that a job file holds. Shapes are rounded to these before they're cut, so that
+// printing one doesn't change it: even the last decimal can make a smooth joint a corner. A sweep
+// needs more, since the radius magnifies its rounding.
+pub const point_places = 9
+pub const sweep_places = 12
+
 pub data Line { from: Point, to: Point }
 
 // A positive sweep runs counterclockwise. It's at most one full turn either way.
 pub data Arc { center: Point, radius: F64, start_angle: F64, sweep: F64 }
 
 pub type Shape = line(Line) | arc(Arc)
+
+pub fn rounded(point: Point) -> Point {
+  vec2(point.x.round_to(point_places), point.y.round_to(point_places))
+}
 
 pub fn line(from: Point, to: Point) -> Shape { :line(Line { from, to }) }
 
@@ -47,11 +57,15 @@ pub fn Shape.direction_at(self, fraction: F64) -> Point {
 // Returns the part between two fractions.
 pub fn Shape.part(self, from: F64, until: F64) -> Shape {
   match self {
-    :line(_) => line(@point_at(from), @point_at(until))
+    :line(straight) => {
+      // A line's start may be an arc's end, which is never printed.
+      start = if from == 0.0 { straight.from } else { rounded(@point_at(from)) }
+      line(start, rounded(@point_at(until)))
+    }
     :arc(curve) => {
       // Rounding makes an eighth of a turn exactly the 45° that one would enter, and not a hair
       // more, which would be measured at one more point.
-      degrees = (curve.sweep.to_degrees() * (until - from)).round_to(12)
+      degrees = (curve.sweep.to_degrees() * (until - from)).round_to(sweep_places)
       start_angle = curve.start_angle + curve.sweep * from
       :arc(Arc { ..curve, start_angle, sweep: degrees.to_radians() })
     }

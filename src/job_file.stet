@@ -138,13 +138,14 @@ fn read_feed(edit given: Fields, name: Str) -> Feed {
 fn read_point(edit given: Fields, x_name: Str, y_name: Str) -> Point {
   x = given.number(x_name, -max_coordinate, max_coordinate)
   y = given.number(y_name, -max_coordinate, max_coordinate)
-  vec2(x, y)
+  geometry.rounded(vec2(x, y))
 }
 
 fn read_arc(edit given: Fields, from: Point) -> Shape {
   center = read_point(edit given, "center_x", "center_y")
   reject_tiny("radius", (from - center).length())
-  geometry.arc(from, center, given.number("degrees", -360.0, 360.0).to_radians())
+  degrees = given.number("degrees", -360.0, 360.0).round_to(geometry.sweep_places)
+  geometry.arc(from, center, degrees.to_radians())
 }
 
 // Rounding keeps a step from 1.000 to 1.001 from coming out a hair too short.

@@ -728,9 +728,10 @@ fn copied_by_hand(rows: [List<Text>], shape: Shape, zone: F64) -> Text {
   for row in rows {
     until = end_of_row(row, shape, zone, from)
     text.add(match shape {
-      :line(_) => "line x={row[2]} y={row[3]}"
+      :line(_) =>
+        "line x={by_hand(shape.point_at(until).x, 9)} " + "y={by_hand(shape.point_at(until).y, 9)}"
       :arc(curve) => "arc center_x={curve.center.x}.000 center_y={curve.center.y}.000 "
-        + "degrees={(curve.sweep.to_degrees() * (until - from)).round_to(9).to_fixed(3)}"
+        + "degrees={by_hand(curve.sweep.to_degrees() * (until - from), 12)}"
     })
 
     text.add(" feed={row[6]}\n")
@@ -738,4 +739,10 @@ fn copied_by_hand(rows: [List<Text>], shape: Shape, zone: F64) -> Text {
   }
 
   text
+}
+
+fn by_hand(value: F64, places: Int) -> Text {
+  var text = value.round_to(places).to_fixed(places)
+  for _ in 3..places { text = "{text.trim_suffix("0")}" }
+  if text == "-0.000" { "0.000" } else { text }
 }

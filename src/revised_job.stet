@@ -1,55 +1,26 @@
 // Writes the job file again with its new feeds. It works on bytes, since a comment may be in any
 // encoding.
+import ./geometry { point_places, sweep_places }
 import ./job { Segment }
-import ./job_file
 import ./report
 import ./revision { Revision }
 
-// How far rounding may move a row's end, in mm, before it's another path. NOTES.md asks about this.
-const max_shift = 0.01
-
-// The most decimals that a number gets. A sweep needs more, since the radius magnifies its
-// rounding.
-table Precision | length_places: Int | sweep_places: Int {
-  usual         | 3                  | 3
-  fine          | 9                  | 12
-}
-
 // What's printed for the input line at this index.
-spec fn printed_line(lines: [[u8]], index: Int, revised: Revision, precision: Precision) -> [u8] {
+spec fn printed_line(lines: [[u8]], index: Int, revised: Revision) -> [u8] {
   line = lines.get(index) else return []
   if not revised.slows_line(index + 1) { return line }
-  replacement(line, revised.after.path.filter(row => row.line_number == index + 1), precision)
+  replacement(line, revised.after.path.filter(row => row.line_number == index + 1))
 }
 
-spec fn printed_job(lines: [[u8]], revised: Revision, precision: Precision) -> [u8] {
-  range_list(0, lines.size).flat_map(index => printed_line(lines, index, revised, precision))
+spec fn printed_job(lines: [[u8]], revised: Revision) -> [u8] {
+  range_list(0, lines.size).flat_map(index => printed_line(lines, index, revised))
 }
 
 // `revised` is the revision of the job that `input` holds.
 pub fn rewrite(input: [u8], revised: Revision) -> List<u8> {
-  claim any precision: Precision { result == printed_job(lines_of(input), revised, precision) }
+  claim result == printed_job(lines_of(input), revised)
 
   // A job in which nothing is slowed comes back byte for byte.
-  claim if every line_number: Int { not revised.slows_line(line_number) } { result == input }
-
-  usual = with_new_lines(input, revised, :usual)
-  if reads_as(usual, revised.after.path) { usual } else { with_new_lines(input, revised, :fine) }
-}
-
-// This takes the whole job, since an arc passes on any shift of its start to the segment after it.
-fn reads_as(output: [u8], rows: [Segment]) -> Bool {
-  entered = job_file.parse(output) catch _ { return false }
-  for i, row in rows {
-    shift = entered.path[i].shape.point_at(1.0) - row.shape.point_at(1.0)
-    if shift.length() > max_shift { return false }
-  }
-
-  true
-}
-
-fn with_new_lines(input: [u8], revised: Revision, precision: Precision) -> List<u8> {
-  claim result == printed_job(lines_of(input), revised, precision)
   claim if every line_number: Int { not revised.slows_line(line_number) } { result == input }
 
   slowed = revised.slowed_lines()
@@ -57,15 +28,14 @@ fn with_new_lines(input: [u8], revised: Revision, precision: Precision) -> List<
   lines = lines_of(input)
   var output = List<u8>()
   for index, line in lines {
-    invariant output
-      == range_list(0, index).flat_map(done => printed_line(lines, done, revised, precision))
+    invariant output == range_list(0, index).flat_map(done => printed_line(lines, done, revised))
     invariant if every line_number: Int { not revised.slows_line(line_number) } {
       output == lines[..index].flat_map(done => done)
     }
 
     line_number = index + 1
     if slowed.has(line_number) {
-      output.extend(replacement(line, rows[line_number], precision))
+      output.extend(replacement(line, rows[line_number]))
     } else {
       output.extend(line)
     }
@@ -98,12 +68,12 @@ fn lines_of(input: [u8]) -> List<[u8]> {
 }
 
 // `line` includes its ending, if it has one.
-fn replacement(line: [u8], rows: [Segment], precision: Precision) -> List<u8> {
+fn replacement(line: [u8], rows: [Segment]) -> List<u8> {
   ending = if line.ends_with("\r\n") { "\r\n" } else { "\n" }
   comment = (line.strip_suffix(ending) else line).cut('#').1
   var output = List<u8>()
   for i, row in rows {
-    output.extend(row_text(row, precision))
+    output.extend(row_text(row))
     if i == 0 and comment is some(words) { output.extend(concat([" #", words])) }
     output.extend(ending)
   }
@@ -111,24 +81,19 @@ fn replacement(line: [u8], rows: [Segment], precision: Precision) -> List<u8> {
   output
 }
 
-fn row_text(row: Segment, precision: Precision) -> Text {
-  places = precision.length_places
+fn row_text(row: Segment) -> Text {
   match row.shape {
     :line(_) => {
       end = row.shape.point_at(1.0)
-      "line x={number(end.x, places)} y={number(end.y, places)} feed={row.feed}"
+      "line x={number(end.x)} y={number(end.y)} feed={row.feed}"
     }
-    :arc(curve) => {
-      // The trip through radians mustn't decide which way a sweep such as 2.8125° is rounded.
-      degrees = curve.sweep.to_degrees().round_to(12)
-      "arc center_x={number(curve.center.x, places)} center_y={number(curve.center.y, places)} "
-        + "degrees={number(degrees, precision.sweep_places)} feed={row.feed}"
-    }
+    :arc(curve) => "arc center_x={number(curve.center.x)} center_y={number(curve.center.y)} "
+      + "degrees={number(curve.sweep.to_degrees(), sweep_places)} feed={row.feed}"
   }
 }
 
 // It looks like one of the table's coordinates, unless it has more to say in these places.
-fn number(value: F64, places: Int) -> Text {
+fn number(value: F64, places: Int = point_places) -> Text {
   text = value.to_fixed(places).without_trailing_zeros()
   if text.cut('.').1 is some(decimals) and decimals.size > 3 { return text }
   report.coordinate(value)

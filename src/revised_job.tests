@@ -34,8 +34,8 @@ test "a slowed segment has a line for each row, and the others are left as they 
   path = " line y=0  x=9 feed=900 \n\n# top\n\tline feed=900 x=9 y=10\nline x=0 y=1e1 feed=+900"
   expect rewritten(path, [[900], [900, 500, 900], [900]])
     == " line y=0  x=9 feed=900 \n\n# top\n"
-      + "line x=9.000 y=3.333 feed=900\n"
-      + "line x=9.000 y=6.667 feed=500\n"
+      + "line x=9.000 y=3.333333333 feed=900\n"
+      + "line x=9.000 y=6.666666667 feed=500\n"
       + "line x=9.000 y=10.000 feed=900\n"
       + "line x=0 y=1e1 feed=+900"
 }
@@ -66,7 +66,7 @@ test "a byte order mark and comments that aren't UTF-8 come back as they were" {
 }
 
 test "an arc's rows have their own sweeps, and no number is -0.000" {
-  path = "arc center_x=-0.0004 center_y=-2 degrees=-360 feed=900\nline x=5 y=-0.0001 feed=900"
+  path = "arc center_x=-4e-10 center_y=-2 degrees=-360 feed=900\nline x=5 y=-1e-10 feed=900"
   expect rewritten(path, [[500, 900], [500]]) == """
     arc center_x=0.000 center_y=-2.000 degrees=-180.000 feed=500
     arc center_x=0.000 center_y=-2.000 degrees=-180.000 feed=900
@@ -75,22 +75,35 @@ test "an arc's rows have their own sweeps, and no number is -0.000" {
     """
 }
 
-test "a sweep that's halfway between two numbers is rounded away from zero, as a coordinate is" {
+test "a sweep comes back as it was entered, despite its trip through radians" {
   sign = each("", "-")
-  for whole in 0..360 {
-    expect rewritten("arc center_x=0 center_y=5 degrees={sign}{whole}.8125 feed=900", [[500]])
-      == "arc center_x=0.000 center_y=5.000 degrees={sign}{whole}.813 feed=500\n"
+  decimals = each("8125", "000000000001", "999999999999")
+  for whole in 1..360 {
+    degrees = "{sign}{whole}.{decimals}"
+    expect rewritten("arc center_x=0 center_y=5 degrees={degrees} feed=900", [[500]])
+      == "arc center_x=0.000 center_y=5.000 degrees={degrees} feed=500\n"
   }
 }
 
-test "a job gets more decimals only if three would move a row's end by over 0.01 mm" {
-  // These radii turn 0.0004° into 0.0098 mm and 0.0105 mm.
-  (radius, degrees) = each((1400, "1.000"), (1500, "1.0004"))
-  expect rewritten("arc center_x=-0 center_y={radius} degrees=1.0004 feed=900", [[500]])
-    == "arc center_x=0.000 center_y={radius}.000 degrees={degrees} feed=500\n"
+test "a number is rounded to 9 decimals, and has no trailing zeros after the third" {
+  (entered, printed) = each(
+    ("30", "30.000"),
+    ("-1e6", "-1000000.000"),
+    ("0.25", "0.250"),
+    ("20.000400", "20.0004"),
+    ("-0.0004", "-0.0004"),
+    ("-0", "0.000"),
+    ("-0.0000000006", "-0.000000001"),
+    ("26.6666666666", "26.666666667"),
+    ("9.9999999996", "10.000"),
+    ("999999.999999999", "999999.999999999"),
+  )
+
+  expect rewritten("line x={entered} y=1 feed=900", [[500]])
+    == "line x={printed} y=1.000 feed=500\n"
 }
 
-test "all the new lines of such a job get the decimals that they need" {
+test "a piece gets the decimals that it needs" {
   path = "line x=1 y=0 feed=900\narc center_x=1 center_y=5000 degrees=-1 feed=900 # bow"
   expect rewritten(path, [[500, 900, 500], [500, 900, 500]]) == """
     line x=0.333333333 y=0.000 feed=500
@@ -104,10 +117,10 @@ test "all the new lines of such a job get the decimals that they need" {
 }
 
 test "rounding doesn't add up along a chain of arcs" {
-  (count, degrees) = each((2, "10.000"), (30, "10.0004"))
+  count = each(2, 30)
   path = "arc center_x=0 center_y=100 degrees=10.0004 feed=900\n".repeat(count)
   expect rewritten(path, List.filled(count, [500]))
-    == "arc center_x=0.000 center_y=100.000 degrees={degrees} feed=500\n".repeat(count)
+    == "arc center_x=0.000 center_y=100.000 degrees=10.0004 feed=500\n".repeat(count)
 }
 
 test "rounding doesn't shrink a segment to nothing, even one that's kept" {
