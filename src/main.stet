@@ -1,7 +1,6 @@
 import cli
 import io
 import system
-import ./job { Job }
 import ./job_file
 import ./report
 import ./revised_job
@@ -31,17 +30,12 @@ fn main() -> u8 {
   run_job(options)
 }
 
-// The claims below name this and not `job_file.parse`, which also reads the revised job back.
-fn read_job(input: [u8]) -> Job {
-  claim if succeeds { identical(result, job_file.parse(input)) }
-
-  job_file.parse(input)
-}
-
 fn run_job(options: Options) -> u8 {
-  claim before zones.revise(given) { last read_job(_) returned job and identical(given, job) }
+  claim before zones.revise(given) {
+    last job_file.parse(_) returned job and identical(given, job)
+  }
 
-  claim after read_job(_) returned _ { zones.revise called }
+  claim after job_file.parse(_) returned _ { zones.revise called }
 
   // Unless the output is lost, the exit code is 1 if any row is out of tolerance and otherwise 0.
   claim if result != 3 {
@@ -54,7 +48,7 @@ fn run_job(options: Options) -> u8 {
   // The output is then the report of that revision. With --revised it's the input with that
   // revision's feeds, and the failure lines go to standard error.
   claim if result != 3 {
-    every read_job(input) returned job {
+    every job_file.parse(input) returned job {
       revised = zones.revise(job)
       if options.revised {
         io.printed() == revised_job.rewrite(input, revised)
@@ -70,7 +64,7 @@ fn run_job(options: Options) -> u8 {
     return report_error(bad_input, "{e}")
   }
 
-  job = read_job(input) catch mistake {
+  job = job_file.parse(input) catch mistake {
     place = if mistake.line_number is some(number) { "line {number}: " } else { "" }
     return report_error(bad_input, place + mistake.message)
   }
