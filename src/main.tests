@@ -303,6 +303,45 @@ test "a zone that's too short is refused" with scenarios {
   expect_result(input, CommandResult { exit_code: 2, stderr })
 }
 
+test "a point that may mark thousands is refused" with scenarios {
+  bracket = bracket_job.utf8_lossy()
+  stderr = "contour: line 3: acceleration=2.000 has two meanings: "
+    + "write 2000 if the point marks thousands, or 2 if it's a decimal point\n"
+  input = bracket.replace("acceleration=2000", "acceleration=2.000")
+  expect_result(input, CommandResult { exit_code: 2, stderr })
+}
+
+test "--revised prints no job if a point may mark thousands" with scenarios {
+  bracket = bracket_job.utf8_lossy()
+  stderr = "contour: line 6: integral_gain=+800.000 has two meanings: "
+    + "write +800000 if the point marks thousands, or +800 if it's a decimal point\n"
+  input = bracket.replace("integral_gain=800000", "integral_gain=+800.000")
+  expect_revised(input, CommandResult { exit_code: 2, stderr })
+}
+
+test "other points are decimal points" with scenarios {
+  input = """
+    goal tolerance=1.000 min_feed=200 zone=1.000
+    planner acceleration=2000.000 corner_jump=300.0
+    x_axis mass=12.3450 position_gain=16.667 velocity_gain=8000.000 feedforward=1.000 friction=0.500 viscous_friction=2.50 backlash=0.010
+    y_axis mass=12.3450 position_gain=16.667 velocity_gain=8000.000 feedforward=1.000 friction=0.500 viscous_friction=2.50 backlash=0.010
+    start x=0 y=0
+    line x=2.000 y=0 feed=1200
+    arc center_x=2.000 center_y=10.000 degrees=90.000 feed=1200
+    """
+  stdout = """
+    #  shape    to x    to y  feed   error  new feed  new error  result
+    1  line    2.000   0.000  1200  0.0000      1200     0.0000  kept
+    2  arc    12.000  10.000  1200  0.0164      1200     0.0164  kept
+
+    Slowed 0 of 2 segments.
+    Cycle time: 0.897 s (was 0.897 s)
+    Every segment is within 1.0000 mm.
+
+    """
+  expect_result(input, CommandResult { stdout })
+}
+
 fn expect_revised(input: Str, expected: CommandResult) {
   with_tool(() => { expect run_command("--revised", input: input) == expected })
 }
