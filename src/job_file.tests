@@ -135,3 +135,74 @@ test "a damaged file is refused, or is still one unbroken path" (position: u16, 
     expect gap.length() < 1e-6
   }
 }
+
+// The fields that may have a point, and whether it might be meant for thousands there.
+const number_fields: List<(Text, Bool)> = [
+  ("tolerance=0.05", false),
+  ("zone=1", false),
+  ("acceleration=1000", true),
+  ("corner_jump=600", true),
+  ("mass=60", true),
+  ("mass=20", true),
+  ("position_gain=50", false),
+  ("velocity_gain=18000", true),
+  ("velocity_gain=9000", true),
+  ("integral_gain=9e5", true),
+  ("feedforward=0.5", false),
+  ("friction=40", true),
+  ("friction=5", true),
+  ("viscous_friction=80", true),
+  ("backlash=0.02", false),
+  ("x=0", false),
+  ("y=0", false),
+  ("center_x=10", false),
+  ("center_y=5", false),
+  ("degrees=90", false),
+]
+
+// Returns the two spellings that are suggested, if the job is refused for having two meanings.
+fn advice_for(field: Str, value: Str) -> (Text, Text)? {
+  name = field.cut('=').0
+  text = whole_job.replace("goal", "goal zone=1")
+  line_number = text.cut_text(" {field}").0.count("\n") + 1
+  _ = parse(text.replace(" {field}", " {name}={value}")) catch mistake {
+    words = mistake.message.words().list()
+    if not mistake.message.contains("two meanings") { return none }
+    expect mistake.line_number == line_number and words[0] == "{name}={value}"
+    return (words[5], words[12])
+  }
+
+  none
+}
+
+type Whole = Int where 0 <= it <= 2000
+type Fraction = Int where 0 <= it <= 9999
+type Width = Int where 0 <= it <= 4
+
+test "a number is refused just if it's also how a German writes thousands" (
+  whole: Whole,
+  width: Width,
+  fraction: Fraction,
+) {
+  for (field, may_be_thousands) in number_fields {
+    for sign in ["", "+", "-"] {
+      for places in 0..=4 {
+        digits = "{whole.zero_pad(width)}.{fraction.zero_pad(4)[..places]}"
+        number = digits.replace(".", "").to_int() else panic("these are digits")
+        is_german = 1000 <= number < 1_000_000 and digits == number.with_commas().replace(",", ".")
+        advice = advice_for(field, sign + digits)
+        expect (advice is not none) == (may_be_thousands and is_german and sign != "-")
+
+        // Either spelling has the meaning that's promised, and no other.
+        (thousands, decimal) = advice else continue
+        expect thousands.to_float() == F64(number) and decimal.to_float() == digits.to_float()
+        expect advice_for(field, thousands) is none and advice_for(field, decimal) is none
+      }
+    }
+  }
+}
+
+test "a number with an exponent or no digit before its point has one meaning" {
+  value = each("2.000e3", "2.0e3", "2e3", "1e1.000", ".500", "+.500", "++2.000", "a.bcd")
+  expect advice_for("friction=40", value) is none
+}
