@@ -66,7 +66,6 @@ A row is a piece of a segment, or a whole segment that's in one piece.
   The message gives the range.
 - Coordinates, and the ends of a line's pieces, are rounded to 9 decimals before they're cut, and sweeps
   to 12. So what's checked is what `--revised` prints.
-- A number with a comma is refused, since 1,500 means different things in German and English.
 - A line ends at LF or CR LF. A CR alone doesn't end it, or its comment.
 - With `--revised`, a failure whose feed wasn't lowered keeps its line as it was.
 - A replaced line's comment is all from its first `#` to its ending, with any spaces at the end.

@@ -113,6 +113,13 @@ digit may be enough to slow a segment again.
 | | `degrees` | its sweep: up to 360 counterclockwise, or -360 clockwise | |
 | `line`, `arc` | `feed` | whole mm/min | |
 
+Write numbers with a decimal point, and with nothing to mark thousands. A comma is always refused. In
+`acceleration`, `corner_jump`, `mass`, `velocity_gain`, `integral_gain`, `friction` and
+`viscous_friction`, so is a value that could be German thousands: one to three digits, the first not 0,
+then a point and exactly three digits, with or without a plus sign. So for `2.000` write `2000` or `2`,
+and for `12.345` write `12345` or `12.3450`. In other fields a point is never taken for thousands, so
+`x=2.000` is 2 mm, and `position_gain=16.667` is read as it stands.
+
 ## The model
 
 Each axis is a P position loop around a PI velocity loop, sampled every 0.25 ms. It pushes one rigid
@@ -178,7 +185,8 @@ cuts as they do is only tested.
 
 - Reading the job and printing the table. On generated jobs, every cell is compared with the text that
   was entered and with a new simulation of the printed feeds. With `zone`, each row is entered
-  again as a segment for that. Exit codes 2 and 3 have examples.
+  again as a segment for that. Exit codes 2 and 3 have examples, and the rule for thousands points is
+  tried on generated numbers.
 - That the printed job has one line for each row, at its new feed. On generated jobs, it's compared with
   the table, and generated paths are read back and compared with their rows. Generated jobs are also cut
   as they're printed, and their ends, errors and cycle times compared with those of the rows.

@@ -23,6 +23,27 @@ pub fn Fields.new(words: [Str]) -> Fields {
 
 pub fn Fields.has(self, name: Str) -> Bool { @unread.has(name) }
 
+// Refuses a value such as 2.000 in these fields, since in German that's two thousand.
+pub fn Fields.reject_thousands_points(self, names: [Str]) {
+  for name in names {
+    value = @unread.get(name) else continue
+    if not may_be_thousands(value) { continue }
+    decimal = if value.ends_with("0") { value.without_trailing_zeros() } else { "{value}0" }
+    fail Problem {
+      message: "{name}={value} has two meanings: write {value.replace(".", "")} if the point "
+        + "marks thousands, or {decimal} if it's a decimal point",
+    }
+  }
+}
+
+fn may_be_thousands(value: Str) -> Bool {
+  (whole, some(rest)) = value.trim_prefix("+").cut('.') else return false
+  1 <= whole.size <= 3
+    and whole[0] != '0'
+    and rest.size == 3
+    and (whole + rest).bytes.all(byte => byte.is_digit())
+}
+
 pub fn Fields.word(edit self, name: Str) -> Text {
   @unread.swap_remove(name) else fail Problem { message: "{name} is missing" }
 }

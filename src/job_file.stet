@@ -98,6 +98,7 @@ fn read_goal(edit given: Fields) -> Goal {
 }
 
 fn read_planner(edit given: Fields) -> Planner {
+  given.reject_thousands_points(["acceleration", "corner_jump"])
   Planner {
     acceleration: given.number("acceleration", 1.0, 1e6),
     corner_jump: given.number_or_zero("corner_jump", F64(max_feed)),
@@ -105,6 +106,9 @@ fn read_planner(edit given: Fields) -> Planner {
 }
 
 fn read_axis(edit given: Fields) -> Axis {
+  given.reject_thousands_points([
+    "mass", "velocity_gain", "integral_gain", "friction", "viscous_friction",
+  ])
   axis = Axis {
     mass: given.number("mass", 0.001, 1e6),
     position_gain: given.number("position_gain", 0.1, 1e4),
