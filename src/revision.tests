@@ -229,3 +229,23 @@ test "no segment is slower than programmed for nothing" {
     """
   expect_no_needless_slowing(job_file.parse(each(plain_table, sticky_table) + path))
 }
+
+// Its axes answer a change of speed differently, so hard braking on a diagonal makes the tool
+// stray.
+const uneven_table = """
+  goal tolerance=0.03 min_feed=200
+  planner acceleration=5000 corner_jump=300
+  x_axis mass=25 position_gain=30 velocity_gain=15000 integral_gain=450000 feedforward=0.7 friction=5 backlash=0.005
+  y_axis mass=80 position_gain=30 velocity_gain=16000 integral_gain=480000 feedforward=0.7 friction=25 backlash=0
+  start x=0 y=0
+
+  """
+
+test "a straight cut in short lines is only slowed at its ends" {
+  set_time_limit(120s)
+  lines = List.filled_by(100, i => "line x={0.6 * F64(i + 1)} y={0.8 * F64(i + 1)} feed=6000\n")
+  job = job_file.parse(uneven_table + lines.join(""))
+  Revision { before, after, .. } = revise(job)
+  expect before.offenders(job) == [0, 1, 2, 98, 99] and after.offenders(job).is_empty()
+  expect after.feeds()[7..93].all(feed => feed == 6000)
+}

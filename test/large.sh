@@ -79,3 +79,17 @@ check_revised() {
 head -n 120 sheet > two_rows
 check_revised two_rows
 check_revised wave
+
+# A straight cut of 2 m in lines of 1 mm, of which only the first three and the last two stray.
+cat > short_lines.job <<END
+goal tolerance=0.03 min_feed=200
+planner acceleration=5000 corner_jump=300
+x_axis mass=25 position_gain=30 velocity_gain=15000 integral_gain=450000 feedforward=0.7 friction=5 backlash=0.005
+y_axis mass=80 position_gain=30 velocity_gain=16000 integral_gain=480000 feedforward=0.7 friction=25 backlash=0
+start x=0 y=0
+END
+LC_ALL=C awk 'BEGIN {
+  for (i = 1; i <= 2000; i++) printf "line x=%.1f y=%.1f feed=6000\n", 0.6 * i, 0.8 * i
+}' >> short_lines.job
+timeout 10 "$PROGRAM" short_lines.job > out
+LC_ALL=C awk '$1 == "Cycle" { is_fast = $3 < 21 } END { exit !is_fast }' out
