@@ -249,3 +249,42 @@ test "a straight cut in short lines is only slowed at its ends" {
   expect before.offenders(job) == [0, 1, 2, 98, 99] and after.offenders(job).is_empty()
   expect after.feeds()[7..93].all(feed => feed == 6000)
 }
+
+type LineCount = Int where 120 <= it <= 200
+type Degrees = Int where 0 <= it < 360
+type Curvature = Int where -10 <= it <= 10
+
+table Chord | millimeters: F64 | unevenness: F64 {
+  fine      | 0.5              | 0.0
+  even      | 1.0              | 0.0
+  uneven    | 1.0              | 0.6
+  coarse    | 2.0              | 0.0
+}
+
+// The curvature is in radians per meter.
+test "a gentle curve of short lines is slowed only near where it strays, and in few cuts" (
+  count: LineCount,
+  chord: Chord,
+  heading: Degrees,
+  curvature: Curvature,
+) {
+  set_time_limit(120s)
+  var text: Text = uneven_table, x = 0.0, y = 0.0, angle = F64(heading).to_radians()
+  for i in 0..count {
+    length = chord.millimeters * (1.0 + chord.unevenness * F64(i * i).sin())
+    angle += length * F64(curvature) / 1000.0
+    x += length * angle.cos()
+    y += length * angle.sin()
+    text.add("line x={x.to_fixed(3)} y={y.to_fixed(3)} feed=6000\n")
+  }
+
+  job = job_file.parse(text)
+  Revision { before, after, effort } = revise(job)
+  strays = before.offenders(job)
+  expect after.offenders(job).is_empty()
+  for i, feed in after.feeds() {
+    expect feed == 6000 or strays.any(stray => F64((stray - i).abs()) * chord.millimeters <= 20.0)
+  }
+
+  expect effort <= 150.0 * before.outcome.effort
+}
