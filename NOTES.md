@@ -31,6 +31,9 @@ A row is a piece of a segment, or a whole segment that's in one piece.
 - Slowing can make things worse, as when an axis with much friction sticks. So a failure's new error may
   be larger than its old one, and a neighbor that was within tolerance may become a failure too.
 - A segment that's within tolerance isn't slowed to save the next one.
+- A cut in short lines is slowed only near where it strays, when that's enough to pass. Where slowing has
+  spread over four segments or more, their feeds are tapered at a steady acceleration. The less of the
+  tolerance is left at full feed, the longer the taper.
 - A curve of short lines is limited joint by joint, so it may ask for more than the acceleration.
 - The new feeds leave no safety margin, and may use up the whole tolerance.
 - Errors are rounded to 0.0001 mm, and one that equals the tolerance is within it.

@@ -131,6 +131,9 @@ tool runs along the whole segment. That run has to pass its start, points at mos
 and its end, in order. Lag along the path isn't an error.
 
 Segments that are out of tolerance are slowed in steps, and the whole path is simulated after each.
+On short lines, that can spread: the tool brakes hard ahead of a slowed line, and strays there too. So
+the feed is tapered across the lines that slowing has spread over, as soon as a taper does no harm.
+
 Then a search gives feed back where it finds that this does no harm. Last, each segment that would
 gain from it, and each failure, is tried once more at its programmed feed. The feeds are good, but may
 not be the fastest, and a failure might pass at feeds that weren't tried.
@@ -160,7 +163,8 @@ cuts as they do is only tested.
 - **Slowing.** A job that's all within tolerance is unchanged. A whole segment is only slowed if it was
   out of tolerance at its programmed feed in one of the simulations that were run. A piece is only slowed
   if some part of its segment was out of tolerance in one of them. The cause may be a neighbor that had
-  just been slowed, so slowing can spread far along a path that was within tolerance there.
+  just been slowed, so slowing can spread along a path that was within tolerance there. That a taper
+  stops it is only tested.
 - **Giving feed back** puts no segment out of tolerance that was within it, and never lengthens the
   cycle time. That it wins anything is only tested.
 - **Failures.** Every row ends up within tolerance, or at or below the minimum feed. If the output can be
@@ -202,10 +206,13 @@ cuts as they do is only tested.
   measured points it may be further off: by 8%, or by more once the error is most of the radius.
 - That no segment stays slow where its programmed feed would do no harm, on a family of small jobs,
   and the same for each step with `zone`.
+- That straight cuts and gentle curves of short lines are slowed only near where they stray, and in few
+  simulations, on one machine. If the lines fail at a low feed, no taper helps, and the failure can
+  spread along the whole path, which takes minutes.
 - That a run with `zone` takes under five times as long. The search counts an estimate of its work, and
   one job tests that count. The clock was only compared by hand.
-- That the command finishes. Each round of slowing is proved to lower the sum of the feeds, but the end
-  of the searches for feed to give back is only tested.
+- That the command finishes. Each round of slowing is proved to lower the sum of the feeds, but a
+  taper raises some again. That this ends, and that the searches for feed to give back do, is only tested.
 
 ## What's checked as it runs
 

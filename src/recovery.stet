@@ -16,7 +16,7 @@ pub table Stage | spacing: Int {
   restoring     | 8
 }
 
-pub data Proposal { index: Int, feed: Int, seconds_saved: F64 }
+pub data Proposal { index: Int, feed: Int, seconds_saved: F64 = 0.0 }
 
 // One segment's search. `next` is the feed to try, which is above `works` and at most `ceiling`.
 data Bracket { length: F64, works: Int, next: Int, ceiling: Int }

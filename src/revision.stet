@@ -2,6 +2,7 @@
 import ./job { Feed, Job, Millimeters, Segment }
 import ./recovery { Proposal, Search, Stage }
 import ./simulation { Outcome }
+import ./tapers { Spread }
 
 // A path with some choice of feeds, and how it cut.
 pub data Attempt { path: List<Segment>, outcome: Outcome }
@@ -128,14 +129,40 @@ fn settle(job: Job, start: Attempt, edit effort: F64) -> Attempt {
     }
   }
 
-  var attempt = start
-  while slow_offenders(job, attempt) is some(path) {
+  var attempt = start, spread = Spread(job, start.path, start.offenders(job))
+  while slow_offenders(job, attempt) is some(slowed) {
     invariant is_only_slower(attempt.path, job), attempt.outcome.errors.size == attempt.path.size
 
-    attempt = Attempt(job, path, edit effort)
+    proposals =
+      harmless_tapers(job, slowed, Set.of(attempt.offenders(job)), edit spread, edit effort)
+    attempt = Attempt(job, with_proposals(job, slowed, proposals), edit effort)
   }
 
   attempt
+}
+
+// Cuts the path with the tapers that are on offer, if any, and returns the feeds of those that did
+// no harm. A segment that was out of tolerance may stay so, unless it got a higher feed.
+fn harmless_tapers(
+  job: Job,
+  path: [Segment],
+  offenders: Set<Int>,
+  edit spread: Spread,
+  edit effort: F64,
+) -> List<Proposal> {
+  round = spread.propose(job, path, offenders)
+  if round.is_empty() { return [] }
+
+  tapered = with_proposals(job, path, round.flat_map(taper => taper.proposals))
+  trial = Attempt(job, tapered, edit effort)
+  var harmed = List.filled(path.size, false)
+  for i in trial.offenders(job) {
+    harmed[i] = not offenders.has(i) or trial.path[i].feed > path[i].feed
+  }
+
+  round
+    .filter(taper => not harmed[taper.near_from..taper.near_until].has(true))
+    .flat_map(taper => taper.proposals)
 }
 
 spec fn is_slowed_or_astray(attempt: Attempt, job: Job, index: Int) -> Bool {
