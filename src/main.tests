@@ -142,6 +142,33 @@ fn expect_result(input: Str, expected: CommandResult) {
   with_tool(() => { expect run_command("", input: input) == expected })
 }
 
+test "a line that turns back keeps its feed" with scenarios {
+  input = """
+    goal tolerance=0.03 min_feed=1991
+    planner acceleration=5000 corner_jump=300
+    x_axis mass=25 position_gain=50 velocity_gain=15000 feedforward=1 friction=60 backlash=0.02
+    y_axis mass=10 position_gain=50 velocity_gain=4000 feedforward=1 friction=5 backlash=0
+    start x=0 y=0
+    line x=-8 y=5 feed=6000
+    line x=-18 y=5 feed=6000
+    line x=82 y=5 feed=6000
+    line x=132 y=5 feed=6000
+    """
+  stdout = """
+    #  shape     to x   to y  feed   error  new feed  new error  result
+    1  line    -8.000  5.000  6000  0.0571      1991     0.0300  slowed
+    2  line   -18.000  5.000  6000  0.0571      6000     0.0299  kept
+    3  line    82.000  5.000  6000  0.0552      6000     0.0114  kept
+    4  line   132.000  5.000  6000  0.0265      6000     0.0122  kept
+
+    Slowed 1 of 4 segments.
+    Cycle time: 1.927 s (was 1.750 s)
+    Every segment is within 0.0300 mm.
+
+    """
+  expect_result(input, CommandResult { stdout })
+}
+
 test "only the step before a corner is slowed" with scenarios {
   input = """
     goal tolerance=0.5098 min_feed=1200 zone=10

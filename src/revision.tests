@@ -230,6 +230,33 @@ test "no segment is slower than programmed for nothing" {
   expect_no_needless_slowing(job_file.parse(each(plain_table, sticky_table) + path))
 }
 
+// On this machine, a line that turns back may only cut well once its neighbors have their feed
+// back.
+const turning_table = """
+  goal tolerance=0.03 min_feed=500
+  planner acceleration=5000 corner_jump=300
+  x_axis mass=25 position_gain=50 velocity_gain=15000 feedforward=1 friction=60 backlash=0.02
+  y_axis mass=10 position_gain=50 velocity_gain=4000 feedforward=1 friction=5 backlash=0
+  start x=0 y=0
+
+  """
+
+const out_and_back = """
+  line x=-8 y=5 feed=6000
+  line x=-18 y=5 feed=6000
+  line x=82 y=5 feed=6000
+  line x=132 y=5 feed=6000
+
+  """
+
+test "a line isn't left at the minimum feed if it cuts well at its own, in a short or a long job" {
+  set_time_limit(120s)
+  onward = List.filled_by(each(0, 30), i => "line x={134 + 2 * i} y=5 feed=6000\n")
+  job = job_file.parse(turning_table + out_and_back + onward.join(""))
+  after = revise(job).after
+  expect after.feeds()[..4] == [1911, 6000, 6000, 6000] and after.offenders(job).is_empty()
+}
+
 // Its axes answer a change of speed differently, so hard braking on a diagonal makes the tool
 // stray.
 const uneven_table = """
