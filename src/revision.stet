@@ -46,6 +46,16 @@ spec fn has_strayed(job: Job, index: Int) -> Bool {
   }
 }
 
+// With just this segment back at its programmed feed, the job would pass, and over 0.02 s sooner.
+spec fn is_slow_for_nothing(job: Job, attempt: Attempt, index: Int) -> Bool {
+  if not (0 <= index < min(job.path.size, attempt.path.size)) { return false }
+  path = attempt.path[..index] + [job.path[index]] + attempt.path[index + 1..]
+  restored = simulation.cut(job.machine, path)
+  attempt.path[index].feed < job.path[index].feed
+    and attempt.outcome.seconds - restored.seconds > 0.02
+    and restored.errors.all(error => error <= job.tolerance)
+}
+
 pub fn revise(job: Job) -> Revision {
   claim identical(result.before.path, job.path)
   claim is_only_slower(result.after.path, job)
@@ -61,6 +71,10 @@ pub fn revise(job: Job) -> Revision {
   // A job that cuts well loses no time.
   claim if result.before.outcome.errors.all(error => error <= job.tolerance) {
     identical(result.after.path, job.path)
+  }
+
+  claim if job.path.size <= 20 {
+    every i in 0..job.path.size { not is_slow_for_nothing(job, result.after, i) }
   }
 
   var effort = 0.0
