@@ -22,6 +22,8 @@ A row is a piece of a segment, or a whole segment that's in one piece.
 9. `--revised` changes what's printed, and never the feeds or the exit code.
 10. Cut at its own feeds, the printed job has the table's path, new cycle time and new errors, each to
     within one in the last digit shown.
+11. Without `zone`, in a job of up to 20 segments, none stays slowed if restoring just its programmed
+    feed saves over 0.02 s and leaves every segment within tolerance.
 
 ## Other rules
 

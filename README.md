@@ -135,8 +135,9 @@ On short lines, that can spread: the tool brakes hard ahead of a slowed line, an
 the feed is tapered across the lines that slowing has spread over, as soon as a taper does no harm.
 
 Then a search gives feed back where it finds that this does no harm. Last, each segment that would
-gain from it, and each failure, is tried once more at its programmed feed. The feeds are good, but may
-not be the fastest, and a failure might pass at feeds that weren't tried.
+gain from it, and each failure, is tried at its programmed feed, again and again until that wins
+nothing. In a job of up to 20 segments, each slowed one is then tried by itself too. The feeds are good,
+but may not be the fastest, and a failure might pass at feeds that weren't tried.
 
 With `zone`, that answer is the start of a second search. It finds where on each slowed segment the
 tool strays, and gives the other steps their programmed feed, or else a feed part of the way back. Then
@@ -166,7 +167,9 @@ cuts as they do is only tested.
   just been slowed, so slowing can spread along a path that was within tolerance there. That a taper
   stops it is only tested.
 - **Giving feed back** puts no segment out of tolerance that was within it, and never lengthens the
-  cycle time. That it wins anything is only tested.
+  cycle time. Without `zone`, in a job of up to 20 segments, none stays slowed if restoring just its
+  programmed feed saves over 0.02 s and leaves every segment within tolerance. That it wins anything in
+  other jobs is only tested.
 - **Failures.** Every row ends up within tolerance, or at or below the minimum feed. If the output can be
   written, it ends with a line for each row that's out of tolerance, and the exit code is 1 if there is
   one and 0 if not. With `--revised`, the exit code is the same, and those lines are sent to standard
@@ -204,8 +207,8 @@ cuts as they do is only tested.
   model on generated paths and machines. On those, the tool is also never further off than the errors
   say, and it passes all along each segment, in order, even beside another cut. Between an arc's
   measured points it may be further off: by 8%, or by more once the error is most of the radius.
-- That no segment stays slow where its programmed feed would do no harm, on a family of small jobs,
-  and the same for each step with `zone`.
+- That no segment stays slow where its programmed feed would do no harm, on a family of small jobs, with
+  failures too, and on one longer job. And the same for each step with `zone`.
 - That straight cuts and gentle curves of short lines are slowed only near where they stray, and in few
   simulations, on one machine. If the lines fail at a low feed, no taper helps, and the failure can
   spread along the whole path, which takes minutes.

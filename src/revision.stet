@@ -4,6 +4,9 @@ import ./recovery { Proposal, Search, Stage }
 import ./simulation { Outcome }
 import ./tapers { Spread }
 
+// In a job of up to this many segments, there's time to cut the path again for each one.
+const max_tried_alone = 20
+
 // A path with some choice of feeds, and how it cut.
 pub data Attempt { path: List<Segment>, outcome: Outcome }
 
@@ -82,7 +85,9 @@ pub fn revise(job: Job) -> Revision {
   if before.offenders(job).is_empty() { return Revision { before, after: before, effort } }
   settled = settle(job, before, edit effort)
   bisected = give_back(job, settled, :bisecting, edit effort)
-  after = give_back(job, bisected, :restoring, edit effort)
+  restored = restore(job, bisected, edit effort)
+  if job.path.size > max_tried_alone { return Revision { before, after: restored, effort } }
+  after = restore_one_by_one(job, restored, edit effort)
   Revision { before, after, effort }
 }
 
@@ -260,6 +265,60 @@ fn give_back(job: Job, settled: Attempt, stage: Stage, edit effort: F64) -> Atte
       prove is_no_worse(next.outcome, best.outcome, job)
       best = next
     }
+  }
+}
+
+// A programmed feed may do no harm once a neighbor has its own back, so they're all offered again
+// until that wins nothing.
+fn restore(job: Job, settled: Attempt, edit effort: F64) -> Attempt {
+  proved require is_only_slower(settled.path, job), is_settled(settled, job)
+  proved require identical(settled.outcome, simulation.cut(job.machine, settled.path))
+  claim is_only_slower(result.path, job), is_settled(result, job)
+  claim identical(result.outcome, simulation.cut(job.machine, result.path))
+  claim every i, segment in result.path {
+    if segment.feed < job.path[i].feed {
+      settled.path[i].feed < job.path[i].feed or has_strayed(job, i)
+    }
+  }
+
+  claim is_no_worse(result.outcome, settled.outcome, job)
+
+  var best = settled
+  loop {
+    next = give_back(job, best, :restoring, edit effort)
+    if not (next.outcome.seconds < best.outcome.seconds) { return best }
+    best = next
+  }
+}
+
+// A round only estimates what each of its offers saves, and may blame one for another's harm. This
+// cuts each by itself.
+fn restore_one_by_one(job: Job, settled: Attempt, edit effort: F64) -> Attempt {
+  proved require is_only_slower(settled.path, job), is_settled(settled, job)
+  proved require identical(settled.outcome, simulation.cut(job.machine, settled.path))
+  claim is_only_slower(result.path, job), is_settled(result, job)
+  claim identical(result.outcome, simulation.cut(job.machine, result.path))
+  claim every i, segment in result.path { segment.feed >= settled.path[i].feed }
+  claim is_no_worse(result.outcome, settled.outcome, job)
+  claim every i in 0..job.path.size { not is_slow_for_nothing(job, result, i) }
+
+  var best = settled
+  loop {
+    var has_won = false
+    for i, programmed in job.path {
+      invariant has_won or every done in 0..i { not is_slow_for_nothing(job, best, done) }
+
+      if best.path[i].feed == programmed.feed { continue }
+      trial = Attempt(job, best.path[..i] + [programmed] + best.path[i + 1..], edit effort)
+      if trial.outcome.seconds < best.outcome.seconds
+          and trial.offenders(job)
+            .all(other => other != i and best.outcome.errors[other] > job.tolerance) {
+        best = trial
+        has_won = true
+      }
+    }
+
+    if not has_won { return best }
   }
 }
 
