@@ -146,3 +146,25 @@ test "no step is slower than programmed for nothing" {
     """
   expect_no_needless_slowing(job_file.parse(bracket_machine + path))
 }
+
+// Its first line is 1 mm long. Whole segments leave the corner after the second right at the
+// tolerance.
+fn hook_with(zone: F64, side: Int, tail: Int) -> Revision {
+  hook = """
+    goal tolerance=0.03 min_feed=100 zone={zone}
+    planner acceleration=2000 corner_jump=300
+    x_axis mass=80 position_gain=70 velocity_gain=16000 integral_gain=1280000 feedforward=0.7 friction=25 viscous_friction=200 backlash=0.02
+    y_axis mass=10 position_gain=70 velocity_gain=6000 integral_gain=480000 feedforward=0.7 friction=25 viscous_friction=200 backlash=0
+    start x=0 y=0
+    line x=-1 y=0 feed=6000
+    line x=-1 y={side} feed=6000
+    line x={tail - 1} y={side} feed=6000
+    """
+  revised(hook)
+}
+
+test "a line of 300 mm isn't slowed all along for one corner" {
+  set_time_limit(120s)
+  outcome = hook_with(each(0.5, 1.0), 300, 5).after.outcome
+  expect outcome.seconds < 3.4 and outcome.errors.all(error => error <= 0.03)
+}
