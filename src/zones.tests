@@ -1,3 +1,4 @@
+import vectors { vec2 }
 import ./job_file
 import ./simulation
 
@@ -167,4 +168,22 @@ test "a line of 300 mm isn't slowed all along for one corner" {
   set_time_limit(120s)
   outcome = hook_with(each(0.5, 1.0), 300, 5).after.outcome
   expect outcome.seconds < 3.4 and outcome.errors.all(error => error <= 0.03)
+}
+
+type Side = Int where 10 <= it <= 60
+type HalfMillimeters = Int where 1 <= it <= 4
+
+test "a line of any length is slowed only near its corner" (
+  side: Side,
+  zone: HalfMillimeters,
+  has_long_tail: Bool,
+) {
+  set_time_limit(120s)
+  after = hook_with(F64(zone) / 2.0, side, if has_long_tail { 1000 } else { 5 }).after
+  expect after.outcome.errors.all(error => error <= 0.03)
+  for row in after.path.filter(row => row.feed < 6000) {
+    for end in [0.0, 1.0] {
+      expect (row.shape.point_at(end) - vec2(-1.0, F64(side))).length() <= 6.0
+    }
+  }
 }
