@@ -56,8 +56,9 @@ A row is a piece of a segment, or a whole segment that's in one piece.
 - The search for zones stops before the run takes five times as long, even if some steps then stay slow
   for nothing. It may always take about a tenth of a second.
 - A segment may fail as several pieces.
-- Zones shift the instants at which later segments are sampled. So one that's right at the tolerance
-  without `zone` may stray with it, and is then slowed.
+- Zones shift the instants at which later segments are sampled. So a corner that's right at the tolerance
+  without `zone` may stray with it, and is then slowed more, first on a side that's slow already. So a
+  piece may get a lower feed than its whole segment did.
 - Entering the rows again may change an error by 0.0001 mm, since a piece's end is only exact to the
   last bit of a float, and that can decide how a corner's speed is rounded.
 - The cycle time is the planned time. The tool gets 20 response times more to reach the end, which are

@@ -209,6 +209,7 @@ cuts as they do is only tested.
   measured points it may be further off: by 8%, or by more once the error is most of the radius.
 - That no segment stays slow where its programmed feed would do no harm, on a family of small jobs, with
   failures too, and on one longer job. And the same for each step with `zone`.
+- That with `zone`, a line is slowed only near the corner where it strays, for many lengths on one machine.
 - That straight cuts and gentle curves of short lines are slowed only near where they stray, and in few
   simulations, on one machine. If the lines fail at a low feed, no taper helps, and the failure can
   spread along the whole path, which takes minutes.

@@ -216,13 +216,17 @@ pub fn Search.propose(edit self, job: Job, pieces: [Piece], edit budget: Budget)
   round.sorted_by(offer => offer.near_from)
 }
 
-fn seconds_at_feed(job: Job, piece: Piece) -> F64 {
+pub fn seconds_at_feed(job: Job, piece: Piece) -> F64 {
   60.0 * piece.as_segment(job).shape.length() / F64(piece.feed)
 }
 
-// A change is felt for as long as the speed takes to follow it, and then the axes.
+// A change to this feed is felt for as long as the speed takes to follow it, and then the axes.
+pub fn reach_seconds(job: Job, feed: Feed) -> F64 {
+  F64(feed) / 60.0 / job.machine.acceleration + simulation.lag_seconds(job.machine)
+}
+
 fn offer_of(job: Job, pieces: [Piece], bracket: Int, change: Piece) -> Offer {
-  reach = F64(change.feed) / 60.0 / job.machine.acceleration + simulation.lag_seconds(job.machine)
+  reach = reach_seconds(job, change.feed)
   first = index_at(pieces, change)
   last = index_at(pieces, Piece { ..change, from: change.until - 1 })
   ahead = seconds_at_feed(job, Piece { ..pieces[first], until: change.from })

@@ -2,7 +2,7 @@
 // keeps a change only if that saves time and adds no failure, so zones never cost anything.
 import ./budget { Budget }
 import ./division { Piece, index_at, is_division, rows_of, slows, with_raises }
-import ./job { Job }
+import ./job { Job, Segment }
 import ./offers { Offer, Search, Stage }
 import ./revision { Attempt, Revision, is_settled }
 import ./simulation
@@ -24,6 +24,9 @@ const first_passes: List<Pass> = [
 ]
 
 const last_pass = Pass { stages: [:restoring, :trimming, :splitting, :raising], min_seconds: 0.002 }
+
+// Sampling a corner at other instants may put it this far out of tolerance, as a share of that.
+const max_tip = 0.03
 
 // The attempt is the cut of exactly these pieces, each entered as a segment.
 spec fn is_cut_of(job: Job, pieces: [Piece], attempt: Attempt) -> Bool {
@@ -189,7 +192,7 @@ fn give_back(job: Job, take start: Layout, edit search: Search, edit budget: Bud
     if round.is_empty() { return best }
 
     trial = Layout(job, with_offers(job, best.pieces, round), edit budget)
-    harmed = trial.harm_since(job, best)
+    harmed = trial.harm_since(job, best, excused: trial.tipped_since(job, best))
     var harmless = List<Offer>()
     for offer in round {
       if harmed[offer.near_from..offer.near_until].has(true) {
@@ -208,9 +211,9 @@ fn give_back(job: Job, take start: Layout, edit search: Search, edit budget: Bud
     }
 
     // Any change shifts the instants at which all that follows is sampled. That can tip a distant
-    // piece over the tolerance, and settling mends it.
+    // corner over the tolerance, and settling mends it.
     next = settle(job, faster, edit budget) else break
-    new_failures = next.harm_since(job, best)
+    new_failures = next.harm_since(job, best, excused: Set())
     if new_failures.has(true) {
       // The other offers come again in the next round.
       for offer in last_before_each(harmless, new_failures) { search.learn(offer, false) }
@@ -228,11 +231,26 @@ fn with_offers(job: Job, pieces: [Piece], round: [Offer]) -> List<Piece> {
   with_raises(job, pieces, round.map(offer => offer.change))
 }
 
+// Returns the pieces that may only have been tipped out of tolerance, though an offer was made on
+// the same earlier piece. Each has kept its feed, and is too long for the offer to reach its far
+// end.
+fn Layout.tipped_since(self, job: Job, earlier: Layout) -> Set<Int> {
+  Set.of(@attempt.offenders(job).filter(index => {
+    piece = @pieces[index]
+    was = earlier.pieces[index_at(earlier.pieces, piece)]
+    piece.feed == was.feed
+      and piece.steps() < was.steps()
+      and offers.seconds_at_feed(job, piece)
+        > offers.reach_seconds(job, job.path[piece.segment].feed)
+      and F64(@attempt.outcome.errors[index].units) <= (1.0 + max_tip) * F64(job.tolerance.units)
+  }))
+}
+
 // Returns, for each of the earlier pieces, whether one that begins in it is now out of tolerance. A
 // failure may stay one, unless it has been given a higher feed.
-fn Layout.harm_since(self, job: Job, earlier: Layout) -> List<Bool> {
+fn Layout.harm_since(self, job: Job, earlier: Layout, excused: Set<Int>) -> List<Bool> {
   proved require is_sound(job, self), is_sound(job, earlier)
-  claim if not result.has(true) {
+  claim if excused.is_empty() and not result.has(true) {
     every segment: Int {
       if is_astray(job, self, segment) { is_astray(job, earlier, segment) }
     }
@@ -240,13 +258,13 @@ fn Layout.harm_since(self, job: Job, earlier: Layout) -> List<Bool> {
 
   var harmed = List.filled(earlier.pieces.size, false)
   for index, piece in @pieces {
-    invariant harmed.has(true) or every done in 0..index {
+    invariant not excused.is_empty() or harmed.has(true) or every done in 0..index {
       if @attempt.outcome.errors[done] > job.tolerance {
         is_astray(job, earlier, @pieces[done].segment)
       }
     }
 
-    if @attempt.outcome.errors[index] <= job.tolerance { continue }
+    if @attempt.outcome.errors[index] <= job.tolerance or excused.has(index) { continue }
     was = index_at(earlier.pieces, piece)
     if piece.feed > job.min_feed or earlier.attempt.outcome.errors[was] <= job.tolerance {
       harmed[was] = true
@@ -282,7 +300,7 @@ fn settle(job: Job, start: Layout, edit budget: Budget) -> Layout? {
     }
   }
 
-  var layout = start
+  var layout = start, is_first_round = true
   while revision.slow_offenders(job, layout.attempt) is some(path) {
     invariant is_sound(job, layout)
     invariant every segment: Int {
@@ -294,8 +312,23 @@ fn settle(job: Job, start: Layout, edit budget: Budget) -> Layout? {
     }
 
     if budget.is_used_up() { return none }
-    layout = Layout(job, division.with_feeds(job, layout.pieces, path), edit budget)
+    rows = if is_first_round { sparing_neighbors(job, layout.pieces, path) } else { path }
+    layout = Layout(job, division.with_feeds(job, layout.pieces, rows), edit budget)
+    is_first_round = false
   }
 
   layout
+}
+
+// Both sides of a corner share its error. If one is slow already and about to be slowed more,
+// that's often enough. So the other keeps its programmed feed, since it may be a whole long
+// segment.
+fn sparing_neighbors(job: Job, pieces: [Piece], rows: [Segment]) -> List<Segment> {
+  List.filled_by(rows.size, i => {
+    is_spared = not pieces[i].is_slowed(job) and [i - 1, i + 1].any(side => {
+      pieces.get(side) is some(other) and other.is_slowed(job) and rows[side].feed < other.feed
+    })
+
+    Segment { ..rows[i], feed: if is_spared { pieces[i].feed } else { rows[i].feed } }
+  })
 }
