@@ -1,5 +1,11 @@
 # Notes
 
+## Open questions
+
+- **May lines that never strayed be slowed, if that cures a failure beside them?** Taken as no, by rule
+  4. So the last of many short lines can fail from braking, though slowing the lines ahead of it by hand
+  would pass.
+
 ## Rules that must always hold
 
 A row is a piece of a segment, or a whole segment that's in one piece.
