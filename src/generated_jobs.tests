@@ -1,0 +1,287 @@
+// Runs the command on generated jobs, and checks every cell and line that it prints.
+import vectors { vec2 }
+import server/scenarios { CommandResult, run_command }
+import ./geometry { Shape }
+import ./job { Job }
+import ./job_file
+import ./main { with_tool }
+import ./motion
+import ./revision { Attempt }
+import ./simulation { Outcome }
+import ./zones
+
+// Generated jobs lie on a grid of whole millimeters, so that where each segment ends can be worked
+// out here without the program's geometry.
+type Offset = Int where -4 <= it <= 4
+type Quarters = Int where -4 <= it <= 4 and it != 0
+
+table Speed     | feed: Int {
+  below_minimum | 400
+  at_minimum    | 600
+  fast          | 6000
+}
+
+// The offset leads to a line's end or an arc's center.
+data Step { right: Offset, up: Offset, quarters: Quarters?, speed: Speed, has_comment: Bool }
+  where right != 0 or up != 0
+
+type Steps = List<Step> where 1 <= it.size <= 6
+
+data Entered { line_number: Int, shape: Text, x: Int, y: Int, feed: Int }
+data Drawing { text: Text, segments: List<Entered> }
+
+fn draw(steps: [Step], feeds: [Int]) -> Drawing {
+  var text = """
+    goal tolerance=0.1 min_feed=600
+    planner acceleration=1000 corner_jump=300
+    x_axis mass=20 position_gain=70 velocity_gain=8000 feedforward=0.5 friction=20 backlash=0.05
+    y_axis mass=10 position_gain=50 velocity_gain=4000 feedforward=0.5 friction=10 backlash=0.02
+    start x=3 y=-2
+
+    """
+  var segments = List<Entered>(), x = 3, y = -2
+  for i, step in steps {
+    if step.has_comment { text.add("# line x=99 y=99 feed=1\n") }
+    x += step.right
+    y += step.up
+    if step.quarters is some(quarters) {
+      text.add("arc center_x={x} center_y={y} degrees={quarters * 90}")
+      var spoke = (-step.right, -step.up)
+      for _ in 0..quarters.floor_mod(4) { spoke = (-spoke.1, spoke.0) }
+      x += spoke.0
+      y += spoke.1
+    } else {
+      text.add("line x={x} y={y}")
+    }
+
+    text.add(" feed={feeds[i]}\n")
+    shape = if step.quarters is none { "line" } else { "arc" }
+    segments.push(Entered { line_number: text.count("\n"), shape, x, y, feed: feeds[i] })
+  }
+
+  Drawing { text, segments }
+}
+
+fn cells(line: Str) -> List<Text> { line.words().map(word => "{word}") }
+
+test "what's printed for any job keeps the rules" (steps: Steps) with scenarios {
+  set_time_limit(120s)
+  drawing = draw(steps, steps.map(step => step.speed.feed))
+  with_tool(() => {
+    run = run_command("", input: drawing.text)
+    lines = run.stdout.lines()
+    rows = lines[1..=steps.size].map(line => cells(line))
+    new_feeds = rows.map(row => row[6].to_int() else panic("a feed is a whole number"))
+
+    // These two cut the programmed feeds and the printed ones.
+    job = job_file.parse(drawing.text)
+    before = simulation.cut(job.machine, job.path)
+    after = simulation.cut(job.machine, job_file.parse(draw(steps, new_feeds).text).path)
+
+    var failures = List<Text>(), slowed = 0
+    for i, entered in drawing.segments {
+      Entered { line_number, shape, x, y, feed } = entered
+      expect min(feed, 600) <= new_feeds[i] <= feed
+      var verdict = "kept"
+      if new_feeds[i] < feed {
+        verdict = "slowed"
+        slowed += 1
+      }
+
+      if after.errors[i] > 0.1 {
+        verdict = "FAILED"
+        failures.push(
+          "FAILED: segment {i + 1} (input line {line_number}) is off by {after.errors[i]} mm "
+            + "at {min(feed, 600)} mm/min, and the tolerance is 0.1000 mm."
+        )
+      }
+
+      expect rows[i].join(" ")
+        == "{i + 1} {shape} {x}.000 {y}.000 {feed} {before.errors[i]} "
+          + "{new_feeds[i]} {after.errors[i]} {verdict}"
+    }
+
+    [gap, count, time, ..] = lines[steps.size + 1..] else panic("a summary follows the table")
+    expect gap == "" and count.starts_with("Slowed {slowed} of {steps.size} segment")
+    expect time == "Cycle time: {after.seconds.to_fixed(3)} s (was {before.seconds.to_fixed(3)} s)"
+
+    ending = lines[steps.size + 4..].join("\n")
+    if failures.is_empty() {
+      expect ending == "Every segment is within 0.1000 mm." and run.exit_code == 0
+    } else {
+      expect ending == failures.join("\n") and run.exit_code == 1
+    }
+  })
+}
+
+table Zone | millimeters: F64 {
+  finest   | 0.1
+  fine     | 0.5
+  coarse   | 2.0
+}
+
+// Returns where the step ends that a row ends on, as a fraction of its segment.
+fn end_of_row(row: [Text], shape: Shape, zone: F64, after: F64) -> F64 {
+  var steps = 1
+  while shape.length() / F64(steps + 1) >= zone - 1e-6 { steps += 1 }
+  [x, y] = row[2..4].map(cell => cell.to_float() else panic("a coordinate is a number"))
+    else panic("a point has two coordinates")
+  List.filled_by(steps, step => F64(step + 1) / F64(steps)).first_where(fraction => {
+    fraction > after and (shape.point_at(fraction) - vec2(x, y)).length() < 0.001
+  }) else panic("a row ends on a step")
+}
+
+fn entered_part(shape: Shape, from: F64, until: F64) -> Text {
+  match shape {
+    :line(_) => "line x={shape.point_at(until).x} y={shape.point_at(until).y}"
+    :arc(curve) => "arc center_x={curve.center.x} center_y={curve.center.y} "
+      + "degrees={(curve.sweep.to_degrees() * (until - from)).round_to(11)}"
+  }
+}
+
+// The planner rounds squared speeds down. Where a corner's limit is a whole number, the last bit of
+// a coordinate decides between that and one less, and only then may an error differ, by 0.0001 mm.
+fn expect_errors(job: Job, printed: [Text], entered: Outcome, own: Attempt, text: Str) {
+  expect printed == own.outcome.errors.map(error => "{error}")
+  entered_moves = motion.plan(job.machine, job_file.parse(text).path)
+  var is_same_plan = true
+  for i, move in motion.plan(job.machine, own.path) {
+    expect (move.shape.point_at(1.0) - entered_moves[i].shape.point_at(1.0)).length() < 1e-9
+    if (move.ends_at - entered_moves[i].ends_at).abs() > 1e-11 { is_same_plan = false }
+    expect (own.outcome.errors[i].units - entered.errors[i].units).abs() <= 1
+  }
+
+  expect not is_same_plan or own.outcome.errors == entered.errors
+}
+
+// Reads a zoned table back, and enters each of its rows as a segment.
+fn expect_zoned_rules(steps: [Step], zone: Zone) {
+  drawing = draw(steps, steps.map(step => step.speed.feed))
+  job = job_file.parse(drawing.text)
+  whole = revision.revise(job).after.outcome
+  revised = zones.revise(Job { ..job, zone: zone.millimeters })
+  with_tool(() => {
+    run = run_command("", input: drawing.text.replace("goal", "goal zone={zone.millimeters}"))
+    (table_text, some(summary)) =
+      run.stdout.cut_text("\n\n") else panic("a summary follows the table")
+    rows = table_text.lines()[1..].map(line => cells(line))
+    groups = rows.chunks_by(row => "{row[0].cut('.').0}")
+    expect groups.size == steps.size
+
+    var old_text = draw([], []).text, new_text = draw([], []).text
+    var failures = List<Text>(), slowed = 0
+    for i, pieces in groups {
+      Entered { line_number, shape, feed, .. } = drawing.segments[i]
+      if pieces.any(row => row[6] != row[4]) { slowed += 1 }
+      var from = 0.0
+      for piece, row in pieces {
+        until = end_of_row(row, job.path[i].shape, zone.millimeters, from)
+        old_text.add("{entered_part(job.path[i].shape, from, until)} feed={row[4]}\n")
+        new_text.add("{entered_part(job.path[i].shape, from, until)} feed={row[6]}\n")
+        from = until
+
+        number = if pieces.size == 1 { "{i + 1}" } else { "{i + 1}.{piece + 1}" }
+        expect row[0] == number and row[1] == shape and row[4] == "{feed}"
+        expect row[6].to_int() is some(new_feed) and min(feed, 600) <= new_feed <= feed
+        expect piece == 0 or row[6] != pieces[piece - 1][6]
+        if row[7].to_float() is some(error) and error <= 0.1 {
+          expect row[8] == if row[6] == row[4] { "kept" } else { "slowed" }
+        } else {
+          expect row[8] == "FAILED" and row[6] == "{min(feed, 600)}" and whole.errors[i] > 0.1
+          failures.push(
+            "FAILED: segment {number} (input line {line_number}) is off by {row[7]} mm "
+              + "at {row[6]} mm/min, and the tolerance is 0.1000 mm."
+          )
+        }
+      }
+
+      expect from == 1.0
+    }
+
+    before = simulation.cut(job.machine, job_file.parse(old_text).path)
+    after = simulation.cut(job.machine, job_file.parse(new_text).path)
+    expect_errors(job, rows.map(row => row[5]), before, revised.before, old_text)
+    expect_errors(job, rows.map(row => row[7]), after, revised.after, new_text)
+    expect after.seconds <= whole.seconds + 1e-9
+
+    lines = summary.lines()
+    expect lines[0].starts_with("Slowed {slowed} of {steps.size} segment")
+    expect lines[1]
+      == "Cycle time: {after.seconds.to_fixed(3)} s (was {before.seconds.to_fixed(3)} s)"
+    if failures.is_empty() {
+      expect lines[2..].join("\n") == "Every segment is within 0.1000 mm." and run.exit_code == 0
+    } else {
+      expect lines[2..].join("\n") == failures.join("\n") and run.exit_code == 1
+    }
+  })
+}
+
+test "what's printed for any job with a zone keeps the rules" (steps: Steps, zone: Zone)
+    with scenarios {
+  set_time_limit(120s)
+  expect_zoned_rules(steps, zone)
+}
+
+test "a corner after a divided arc may have its speed rounded the other way" with scenarios {
+  slow = Step { right: 0, up: 4, quarters: some(1), speed: :at_minimum, has_comment: false }
+  steps = [
+    Step { ..slow, right: -2, up: 0, quarters: some(4) },
+    Step { ..slow, up: -2, quarters: some(4), speed: :fast },
+    slow,
+    Step { ..slow, right: 3 },
+    Step { ..slow, up: -1, quarters: none },
+  ]
+
+  expect_zoned_rules(steps, :coarse)
+}
+
+test "--revised prints the table's rows in place of each slowed segment" (steps: Steps, zone: Zone?)
+    with scenarios {
+  set_time_limit(120s)
+  drawing = draw(steps, steps.map(step => step.speed.feed))
+  goal = if zone is some(size) { "goal zone={size.millimeters}" } else { "goal" }
+  input = drawing.text.replace("goal", goal)
+  path = job_file.parse(input).path
+  with_tool(() => {
+    plain = run_command("", input: input)
+    rows = plain.stdout.cut_text("\n\n").0.lines()[1..].map(line => cells(line))
+    var lines = input.lines().map(line => "{line}\n")
+    for i, pieces in rows.chunks_by(row => "{row[0].cut('.').0}") {
+      if pieces.all(row => row[6] == row[4]) { continue }
+      step = zone?.millimeters else path[i].shape.length()
+      lines[drawing.segments[i].line_number - 1] = copied_by_hand(pieces, path[i].shape, step)
+    }
+
+    failures = plain.stdout.split_inclusive('\n').filter(line => line.starts_with("FAILED"))
+    expect run_command("--revised", input: input) == CommandResult {
+      exit_code: plain.exit_code,
+      stdout: lines.join(""),
+      stderr: failures.join(""),
+    }
+  })
+}
+
+// Returns the lines for one segment's rows of the table. An arc's center is on the grid.
+fn copied_by_hand(rows: [List<Text>], shape: Shape, zone: F64) -> Text {
+  var text = "", from = 0.0
+  for row in rows {
+    until = end_of_row(row, shape, zone, from)
+    text.add(match shape {
+      :line(_) =>
+        "line x={by_hand(shape.point_at(until).x, 9)} " + "y={by_hand(shape.point_at(until).y, 9)}"
+      :arc(curve) => "arc center_x={curve.center.x}.000 center_y={curve.center.y}.000 "
+        + "degrees={by_hand(curve.sweep.to_degrees() * (until - from), 12)}"
+    })
+
+    text.add(" feed={row[6]}\n")
+    from = until
+  }
+
+  text
+}
+
+fn by_hand(value: F64, places: Int) -> Text {
+  var text = value.round_to(places).to_fixed(places)
+  for _ in 3..places { text = "{text.trim_suffix("0")}" }
+  if text == "-0.000" { "0.000" } else { text }
+}
