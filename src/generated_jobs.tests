@@ -1,10 +1,10 @@
 // Runs the command on generated jobs, and checks every cell and line that it prints.
 import vectors { vec2 }
-import server/scenarios { CommandResult, run_command }
+import server/scenarios { CommandResult }
 import ./geometry { Shape }
 import ./job { Job }
 import ./job_file
-import ./main { with_tool }
+import ./main { run_tool }
 import ./motion
 import ./revision { Attempt }
 import ./simulation { Outcome }
@@ -67,51 +67,49 @@ fn cells(line: Str) -> List<Text> { line.words().map(word => "{word}") }
 test "what's printed for any job keeps the rules" (steps: Steps) with scenarios {
   set_time_limit(120s)
   drawing = draw(steps, steps.map(step => step.speed.feed))
-  with_tool(() => {
-    run = run_command("", input: drawing.text)
-    lines = run.stdout.lines()
-    rows = lines[1..=steps.size].map(line => cells(line))
-    new_feeds = rows.map(row => row[6].to_int() else panic("a feed is a whole number"))
+  run = run_tool("", drawing.text)
+  lines = run.stdout.lines()
+  rows = lines[1..=steps.size].map(line => cells(line))
+  new_feeds = rows.map(row => row[6].to_int() else panic("a feed is a whole number"))
 
-    // These two cut the programmed feeds and the printed ones.
-    job = job_file.parse(drawing.text)
-    before = simulation.cut(job.machine, job.path)
-    after = simulation.cut(job.machine, job_file.parse(draw(steps, new_feeds).text).path)
+  // These two cut the programmed feeds and the printed ones.
+  job = job_file.parse(drawing.text)
+  before = simulation.cut(job.machine, job.path)
+  after = simulation.cut(job.machine, job_file.parse(draw(steps, new_feeds).text).path)
 
-    var failures = List<Text>(), slowed = 0
-    for i, entered in drawing.segments {
-      Entered { line_number, shape, x, y, feed } = entered
-      expect min(feed, 600) <= new_feeds[i] <= feed
-      var verdict = "kept"
-      if new_feeds[i] < feed {
-        verdict = "slowed"
-        slowed += 1
-      }
-
-      if after.errors[i] > 0.1 {
-        verdict = "FAILED"
-        failures.push(
-          "FAILED: segment {i + 1} (input line {line_number}) is off by {after.errors[i]} mm "
-            + "at {min(feed, 600)} mm/min, and the tolerance is 0.1000 mm."
-        )
-      }
-
-      expect rows[i].join(" ")
-        == "{i + 1} {shape} {x}.000 {y}.000 {feed} {before.errors[i]} "
-          + "{new_feeds[i]} {after.errors[i]} {verdict}"
+  var failures = List<Text>(), slowed = 0
+  for i, entered in drawing.segments {
+    Entered { line_number, shape, x, y, feed } = entered
+    expect min(feed, 600) <= new_feeds[i] <= feed
+    var verdict = "kept"
+    if new_feeds[i] < feed {
+      verdict = "slowed"
+      slowed += 1
     }
 
-    [gap, count, time, ..] = lines[steps.size + 1..] else panic("a summary follows the table")
-    expect gap == "" and count.starts_with("Slowed {slowed} of {steps.size} segment")
-    expect time == "Cycle time: {after.seconds.to_fixed(3)} s (was {before.seconds.to_fixed(3)} s)"
-
-    ending = lines[steps.size + 4..].join("\n")
-    if failures.is_empty() {
-      expect ending == "Every segment is within 0.1000 mm." and run.exit_code == 0
-    } else {
-      expect ending == failures.join("\n") and run.exit_code == 1
+    if after.errors[i] > 0.1 {
+      verdict = "FAILED"
+      failures.push(
+        "FAILED: segment {i + 1} (input line {line_number}) is off by {after.errors[i]} mm "
+          + "at {min(feed, 600)} mm/min, and the tolerance is 0.1000 mm."
+      )
     }
-  })
+
+    expect rows[i].join(" ")
+      == "{i + 1} {shape} {x}.000 {y}.000 {feed} {before.errors[i]} "
+        + "{new_feeds[i]} {after.errors[i]} {verdict}"
+  }
+
+  [gap, count, time, ..] = lines[steps.size + 1..] else panic("a summary follows the table")
+  expect gap == "" and count.starts_with("Slowed {slowed} of {steps.size} segment")
+  expect time == "Cycle time: {after.seconds.to_fixed(3)} s (was {before.seconds.to_fixed(3)} s)"
+
+  ending = lines[steps.size + 4..].join("\n")
+  if failures.is_empty() {
+    expect ending == "Every segment is within 0.1000 mm." and run.exit_code == 0
+  } else {
+    expect ending == failures.join("\n") and run.exit_code == 1
+  }
 }
 
 table Zone | millimeters: F64 {
@@ -160,60 +158,58 @@ fn expect_zoned_rules(steps: [Step], zone: Zone) {
   job = job_file.parse(drawing.text)
   whole = revision.revise(job).after.outcome
   revised = zones.revise(Job { ..job, zone: zone.millimeters })
-  with_tool(() => {
-    run = run_command("", input: drawing.text.replace("goal", "goal zone={zone.millimeters}"))
-    (table_text, some(summary)) =
-      run.stdout.cut_text("\n\n") else panic("a summary follows the table")
-    rows = table_text.lines()[1..].map(line => cells(line))
-    groups = rows.chunks_by(row => "{row[0].cut('.').0}")
-    expect groups.size == steps.size
+  run = run_tool("", drawing.text.replace("goal", "goal zone={zone.millimeters}"))
+  (table_text, some(summary)) =
+    run.stdout.cut_text("\n\n") else panic("a summary follows the table")
+  rows = table_text.lines()[1..].map(line => cells(line))
+  groups = rows.chunks_by(row => "{row[0].cut('.').0}")
+  expect groups.size == steps.size
 
-    var old_text = draw([], []).text, new_text = draw([], []).text
-    var failures = List<Text>(), slowed = 0
-    for i, pieces in groups {
-      Entered { line_number, shape, feed, .. } = drawing.segments[i]
-      if pieces.any(row => row[6] != row[4]) { slowed += 1 }
-      var from = 0.0
-      for piece, row in pieces {
-        until = end_of_row(row, job.path[i].shape, zone.millimeters, from)
-        old_text.add("{entered_part(job.path[i].shape, from, until)} feed={row[4]}\n")
-        new_text.add("{entered_part(job.path[i].shape, from, until)} feed={row[6]}\n")
-        from = until
+  var old_text = draw([], []).text, new_text = draw([], []).text
+  var failures = List<Text>(), slowed = 0
+  for i, pieces in groups {
+    Entered { line_number, shape, feed, .. } = drawing.segments[i]
+    if pieces.any(row => row[6] != row[4]) { slowed += 1 }
+    var from = 0.0
+    for piece, row in pieces {
+      until = end_of_row(row, job.path[i].shape, zone.millimeters, from)
+      old_text.add("{entered_part(job.path[i].shape, from, until)} feed={row[4]}\n")
+      new_text.add("{entered_part(job.path[i].shape, from, until)} feed={row[6]}\n")
+      from = until
 
-        number = if pieces.size == 1 { "{i + 1}" } else { "{i + 1}.{piece + 1}" }
-        expect row[0] == number and row[1] == shape and row[4] == "{feed}"
-        expect row[6].to_int() is some(new_feed) and min(feed, 600) <= new_feed <= feed
-        expect piece == 0 or row[6] != pieces[piece - 1][6]
-        if row[7].to_float() is some(error) and error <= 0.1 {
-          expect row[8] == if row[6] == row[4] { "kept" } else { "slowed" }
-        } else {
-          expect row[8] == "FAILED" and row[6] == "{min(feed, 600)}" and whole.errors[i] > 0.1
-          failures.push(
-            "FAILED: segment {number} (input line {line_number}) is off by {row[7]} mm "
-              + "at {row[6]} mm/min, and the tolerance is 0.1000 mm."
-          )
-        }
+      number = if pieces.size == 1 { "{i + 1}" } else { "{i + 1}.{piece + 1}" }
+      expect row[0] == number and row[1] == shape and row[4] == "{feed}"
+      expect row[6].to_int() is some(new_feed) and min(feed, 600) <= new_feed <= feed
+      expect piece == 0 or row[6] != pieces[piece - 1][6]
+      if row[7].to_float() is some(error) and error <= 0.1 {
+        expect row[8] == if row[6] == row[4] { "kept" } else { "slowed" }
+      } else {
+        expect row[8] == "FAILED" and row[6] == "{min(feed, 600)}" and whole.errors[i] > 0.1
+        failures.push(
+          "FAILED: segment {number} (input line {line_number}) is off by {row[7]} mm "
+            + "at {row[6]} mm/min, and the tolerance is 0.1000 mm."
+        )
       }
-
-      expect from == 1.0
     }
 
-    before = simulation.cut(job.machine, job_file.parse(old_text).path)
-    after = simulation.cut(job.machine, job_file.parse(new_text).path)
-    expect_errors(job, rows.map(row => row[5]), before, revised.before, old_text)
-    expect_errors(job, rows.map(row => row[7]), after, revised.after, new_text)
-    expect after.seconds <= whole.seconds + 1e-9
+    expect from == 1.0
+  }
 
-    lines = summary.lines()
-    expect lines[0].starts_with("Slowed {slowed} of {steps.size} segment")
-    expect lines[1]
-      == "Cycle time: {after.seconds.to_fixed(3)} s (was {before.seconds.to_fixed(3)} s)"
-    if failures.is_empty() {
-      expect lines[2..].join("\n") == "Every segment is within 0.1000 mm." and run.exit_code == 0
-    } else {
-      expect lines[2..].join("\n") == failures.join("\n") and run.exit_code == 1
-    }
-  })
+  before = simulation.cut(job.machine, job_file.parse(old_text).path)
+  after = simulation.cut(job.machine, job_file.parse(new_text).path)
+  expect_errors(job, rows.map(row => row[5]), before, revised.before, old_text)
+  expect_errors(job, rows.map(row => row[7]), after, revised.after, new_text)
+  expect after.seconds <= whole.seconds + 1e-9
+
+  lines = summary.lines()
+  expect lines[0].starts_with("Slowed {slowed} of {steps.size} segment")
+  expect lines[1]
+    == "Cycle time: {after.seconds.to_fixed(3)} s (was {before.seconds.to_fixed(3)} s)"
+  if failures.is_empty() {
+    expect lines[2..].join("\n") == "Every segment is within 0.1000 mm." and run.exit_code == 0
+  } else {
+    expect lines[2..].join("\n") == failures.join("\n") and run.exit_code == 1
+  }
 }
 
 test "what's printed for any job with a zone keeps the rules" (steps: Steps, zone: Zone)
@@ -242,23 +238,21 @@ test "--revised prints the table's rows in place of each slowed segment" (steps:
   goal = if zone is some(size) { "goal zone={size.millimeters}" } else { "goal" }
   input = drawing.text.replace("goal", goal)
   path = job_file.parse(input).path
-  with_tool(() => {
-    plain = run_command("", input: input)
-    rows = plain.stdout.cut_text("\n\n").0.lines()[1..].map(line => cells(line))
-    var lines = input.lines().map(line => "{line}\n")
-    for i, pieces in rows.chunks_by(row => "{row[0].cut('.').0}") {
-      if pieces.all(row => row[6] == row[4]) { continue }
-      step = zone?.millimeters else path[i].shape.length()
-      lines[drawing.segments[i].line_number - 1] = copied_by_hand(pieces, path[i].shape, step)
-    }
+  plain = run_tool("", input)
+  rows = plain.stdout.cut_text("\n\n").0.lines()[1..].map(line => cells(line))
+  var lines = input.lines().map(line => "{line}\n")
+  for i, pieces in rows.chunks_by(row => "{row[0].cut('.').0}") {
+    if pieces.all(row => row[6] == row[4]) { continue }
+    step = zone?.millimeters else path[i].shape.length()
+    lines[drawing.segments[i].line_number - 1] = copied_by_hand(pieces, path[i].shape, step)
+  }
 
-    failures = plain.stdout.split_inclusive('\n').filter(line => line.starts_with("FAILED"))
-    expect run_command("--revised", input: input) == CommandResult {
-      exit_code: plain.exit_code,
-      stdout: lines.join(""),
-      stderr: failures.join(""),
-    }
-  })
+  failures = plain.stdout.split_inclusive('\n').filter(line => line.starts_with("FAILED"))
+  expect run_tool("--revised", input) == CommandResult {
+    exit_code: plain.exit_code,
+    stdout: lines.join(""),
+    stderr: failures.join(""),
+  }
 }
 
 // Returns the lines for one segment's rows of the table. An arc's center is on the grid.

@@ -13,13 +13,19 @@ const straight_job = """
 const bracket_job: [u8] = embed "../examples/bracket.job"
 
 // Runs a test's commands on a machine that starts with these files.
-pub fn with_tool(scene: fn()) {
+fn with_tool(scene: fn()) {
   scenarios.run(
     main,
     autostart: false,
     files: [("straight", straight_job), ("bracket", bracket_job.utf8_lossy())],
     scene,
   )
+}
+
+pub fn run_tool(arguments: Str, input: Str = "") -> CommandResult {
+  var run = CommandResult {}
+  with_tool(() => { run = run_command(arguments, input: input) })
+  run
 }
 
 test "a job that cuts well is left alone, from a file or standard input" with scenarios {
@@ -32,11 +38,9 @@ test "a job that cuts well is left alone, from a file or standard input" with sc
     Every segment is within 0.0500 mm.
 
     """
-  with_tool(() => {
-    expect run_command("straight") == CommandResult { stdout }
-    expect run_command("", input: straight_job) == CommandResult { stdout }
-    expect run_command("-", input: straight_job) == CommandResult { stdout }
-  })
+  expect run_tool("straight") == CommandResult { stdout }
+  expect run_tool("", straight_job) == CommandResult { stdout }
+  expect run_tool("-", straight_job) == CommandResult { stdout }
 }
 
 test "a failure is named, and the exit code is 1" with scenarios {
@@ -49,10 +53,7 @@ test "a failure is named, and the exit code is 1" with scenarios {
     FAILED: segment 1 (input line 6) is off by 0.1000 mm at 600 mm/min, and the tolerance is 0.0500 mm.
 
     """
-  with_tool(() => {
-    expect run_command("", input: straight_job.replace("0.08", "0.2"))
-      == CommandResult { exit_code: 1, stdout }
-  })
+  expect run_tool("", straight_job.replace("0.08", "0.2")) == CommandResult { exit_code: 1, stdout }
 }
 
 test "failures between good segments are named, and the exit code is 1" with scenarios {
@@ -81,46 +82,40 @@ test "failures between good segments are named, and the exit code is 1" with sce
     FAILED: segment 3 (input line 9) is off by 0.0610 mm at 300 mm/min, and the tolerance is 0.0500 mm.
 
     """
-  with_tool(() => {
-    expect run_command("", input: input) == CommandResult { exit_code: 1, stdout }
-  })
+  expect run_tool("", input) == CommandResult { exit_code: 1, stdout }
 }
 
 test "entering the printed feeds gives the printed errors and cycle time" with scenarios {
-  with_tool(() => {
-    first = run_command("bracket").stdout
-    rows = first.lines()[1..7].map(row => row.words().map(word => "{word}"))
-    var input = ""
-    for i, piece in bracket_job.utf8_lossy().split_text("feed=6000") {
-      input.add(piece)
-      if i < rows.size { input.add("feed={rows[i][6]}") }
-    }
+  first = run_tool("bracket").stdout
+  rows = first.lines()[1..7].map(row => row.words().map(word => "{word}"))
+  var input = ""
+  for i, piece in bracket_job.utf8_lossy().split_text("feed=6000") {
+    input.add(piece)
+    if i < rows.size { input.add("feed={rows[i][6]}") }
+  }
 
-    second = run_command("", input: input).stdout
-    for i, row in rows {
-      expect row[8] == if row[4] == row[6] { "kept" } else { "slowed" }
-      expect second.lines()[i + 1].words().list()[4..].join(" ")
-        == "{row[6]} {row[7]} {row[6]} {row[7]} kept"
-    }
+  second = run_tool("", input).stdout
+  for i, row in rows {
+    expect row[8] == if row[4] == row[6] { "kept" } else { "slowed" }
+    expect second.lines()[i + 1].words().list()[4..].join(" ")
+      == "{row[6]} {row[7]} {row[6]} {row[7]} kept"
+  }
 
-    expect rows.any(row => row[8] == "slowed")
-    expect first.lines()[9].starts_with("Cycle time")
-    expect second.lines()[9].cut('(').0 == first.lines()[9].cut('(').0
-  })
+  expect rows.any(row => row[8] == "slowed")
+  expect first.lines()[9].starts_with("Cycle time")
+  expect second.lines()[9].cut('(').0 == first.lines()[9].cut('(').0
 }
 
 test "input that can't be used gets a message, and the exit code is 2" with scenarios {
-  with_tool(() => {
-    expect run_command("x")
-      == CommandResult { exit_code: 2, stderr: "contour: \"x\": no such file or folder\n" }
-    expect run_command("", input: "")
-      == CommandResult { exit_code: 2, stderr: "contour: there's no goal line\n" }
-    expect run_command("", input: "\nstart x=0")
-      == CommandResult { exit_code: 2, stderr: "contour: line 2: y is missing\n" }
-    expect run_command("--fast")
-      == CommandResult { exit_code: 2, stderr: "contour: unknown option --fast (see --help)\n" }
-    expect run_command("--help").stdout.contains("usage")
-  })
+  expect run_tool("x")
+    == CommandResult { exit_code: 2, stderr: "contour: \"x\": no such file or folder\n" }
+  expect run_tool("", "")
+    == CommandResult { exit_code: 2, stderr: "contour: there's no goal line\n" }
+  expect run_tool("", "\nstart x=0")
+    == CommandResult { exit_code: 2, stderr: "contour: line 2: y is missing\n" }
+  expect run_tool("--fast")
+    == CommandResult { exit_code: 2, stderr: "contour: unknown option --fast (see --help)\n" }
+  expect run_tool("--help").stdout.contains("usage")
 }
 
 test "a reader that goes away ends the tool with 141" with scenarios {
@@ -130,10 +125,6 @@ test "a reader that goes away ends the tool with 141" with scenarios {
     process.close_output()
     expect process.wait_for_exit(1m) == 141
   })
-}
-
-fn expect_result(input: Str, expected: CommandResult) {
-  with_tool(() => { expect run_command("", input: input) == expected })
 }
 
 test "a line that turns back keeps its feed" with scenarios {
@@ -160,7 +151,7 @@ test "a line that turns back keeps its feed" with scenarios {
     Every segment is within 0.0300 mm.
 
     """
-  expect_result(input, CommandResult { stdout })
+  expect run_tool("", input) == CommandResult { stdout }
 }
 
 test "only the step before a corner is slowed" with scenarios {
@@ -184,7 +175,7 @@ test "only the step before a corner is slowed" with scenarios {
     Every segment is within 0.5098 mm.
 
     """
-  expect_result(input, CommandResult { stdout })
+  expect run_tool("", input) == CommandResult { stdout }
 }
 
 test "the pieces at a corner that can't be mended are named as failures" with scenarios {
@@ -210,7 +201,7 @@ test "the pieces at a corner that can't be mended are named as failures" with sc
     FAILED: segment 2.1 (input line 7) is off by 0.0733 mm at 600 mm/min, and the tolerance is 0.0200 mm.
 
     """
-  expect_result(input, CommandResult { exit_code: 1, stdout })
+  expect run_tool("", input) == CommandResult { exit_code: 1, stdout }
 }
 
 test "a diagonal is divided, and later segments keep their numbers" with scenarios {
@@ -237,7 +228,7 @@ test "a diagonal is divided, and later segments keep their numbers" with scenari
     FAILED: segment 2 (input line 7) is off by 0.0752 mm at 600 mm/min, and the tolerance is 0.0200 mm.
 
     """
-  expect_result(input, CommandResult { exit_code: 1, stdout })
+  expect run_tool("", input) == CommandResult { exit_code: 1, stdout }
 }
 
 test "an arc is slowed only where an axis reverses" with scenarios {
@@ -260,7 +251,7 @@ test "an arc is slowed only where an axis reverses" with scenarios {
     FAILED: segment 1.2 (input line 6) is off by 0.0842 mm at 1200 mm/min, and the tolerance is 0.0300 mm.
 
     """
-  expect_result(input, CommandResult { exit_code: 1, stdout })
+  expect run_tool("", input) == CommandResult { exit_code: 1, stdout }
 }
 
 test "a job that's all within tolerance isn't divided" with scenarios {
@@ -283,7 +274,7 @@ test "a job that's all within tolerance isn't divided" with scenarios {
     Every segment is within 0.2000 mm.
 
     """
-  expect_result(input, CommandResult { stdout })
+  expect run_tool("", input) == CommandResult { stdout }
 }
 
 test "a segment that's shorter than two zones isn't divided" with scenarios {
@@ -307,7 +298,7 @@ test "a segment that's shorter than two zones isn't divided" with scenarios {
     FAILED: segment 2 (input line 7) is off by 0.0733 mm at 600 mm/min, and the tolerance is 0.0200 mm.
 
     """
-  expect_result(input, CommandResult { exit_code: 1, stdout })
+  expect run_tool("", input) == CommandResult { exit_code: 1, stdout }
 }
 
 test "a zone that's too short is refused" with scenarios {
@@ -321,7 +312,7 @@ test "a zone that's too short is refused" with scenarios {
     line x=50 y=50 feed=6000
     """
   stderr = "contour: line 1: zone must be a number from 0.1 to 10000\n"
-  expect_result(input, CommandResult { exit_code: 2, stderr })
+  expect run_tool("", input) == CommandResult { exit_code: 2, stderr }
 }
 
 test "a point that may mark thousands is refused" with scenarios {
@@ -329,7 +320,7 @@ test "a point that may mark thousands is refused" with scenarios {
   stderr = "contour: line 3: acceleration=2.000 has two meanings: "
     + "write 2000 if the point marks thousands, or 2 if it's a decimal point\n"
   input = bracket.replace("acceleration=2000", "acceleration=2.000")
-  expect_result(input, CommandResult { exit_code: 2, stderr })
+  expect run_tool("", input) == CommandResult { exit_code: 2, stderr }
 }
 
 test "--revised prints no job if a point may mark thousands" with scenarios {
@@ -337,7 +328,7 @@ test "--revised prints no job if a point may mark thousands" with scenarios {
   stderr = "contour: line 6: integral_gain=+800.000 has two meanings: "
     + "write +800000 if the point marks thousands, or +800 if it's a decimal point\n"
   input = bracket.replace("integral_gain=800000", "integral_gain=+800.000")
-  expect_revised(input, CommandResult { exit_code: 2, stderr })
+  expect run_tool("--revised", input) == CommandResult { exit_code: 2, stderr }
 }
 
 test "other points are decimal points" with scenarios {
@@ -360,11 +351,7 @@ test "other points are decimal points" with scenarios {
     Every segment is within 1.0000 mm.
 
     """
-  expect_result(input, CommandResult { stdout })
-}
-
-fn expect_revised(input: Str, expected: CommandResult) {
-  with_tool(() => { expect run_command("--revised", input: input) == expected })
+  expect run_tool("", input) == CommandResult { stdout }
 }
 
 test "--revised replaces only the line of a slowed segment" with scenarios {
@@ -390,7 +377,7 @@ test "--revised replaces only the line of a slowed segment" with scenarios {
       line  x=40 y=20 feed=1200   # short side
 
     """
-  expect_revised(head + path, CommandResult { stdout: head + new_path })
+  expect run_tool("--revised", head + path) == CommandResult { stdout: head + new_path }
 }
 
 // Returns the bracket with its fillet slowed, and these lines for the side that follows it.
@@ -405,16 +392,14 @@ fn revised_bracket(side: Str) -> Text {
 
 test "--revised prints a job from a file with its new feeds" with scenarios {
   stdout = revised_bracket("line x=100.000 y=60.000 feed=1730")
-  with_tool(() => {
-    expect run_command("--revised bracket") == CommandResult { stdout }
-  })
+  expect run_tool("--revised bracket") == CommandResult { stdout }
 }
 
 test "--revised prints the bracket's zones" with scenarios {
   input = bracket_job.utf8_lossy().replace("min_feed=200", "min_feed=200 zone=1")
   stdout = revised_bracket("line x=100.000 y=64.000 feed=6000\nline x=100.000 y=60.000 feed=1730")
     .replace("min_feed=200", "min_feed=200 zone=1")
-  expect_revised(input, CommandResult { stdout })
+  expect run_tool("--revised", input) == CommandResult { stdout }
 }
 
 test "--revised prints an arc's pieces, and names its failure on standard error" with scenarios {
@@ -437,7 +422,8 @@ test "--revised prints an arc's pieces, and names its failure on standard error"
     FAILED: segment 1.2 (input line 6) is off by 0.0842 mm at 1200 mm/min, and the tolerance is 0.0300 mm.
 
     """
-  expect_revised(head + path, CommandResult { exit_code: 1, stdout: head + new_path, stderr })
+  expect run_tool("--revised", head + path)
+    == CommandResult { exit_code: 1, stdout: head + new_path, stderr }
 }
 
 // All that comes between a job's goal and its path.
@@ -459,14 +445,21 @@ test "--revised keeps CR LF, and ends an unfinished last line in LF" with scenar
     FAILED: segment 2.1 (input line 7) is off by 0.0733 mm at 600 mm/min, and the tolerance is 0.0200 mm.
 
     """
-  expect_revised(head + path, CommandResult { exit_code: 1, stdout: head + new_path, stderr })
+  expect run_tool("--revised", head + path)
+    == CommandResult { exit_code: 1, stdout: head + new_path, stderr }
 }
 
 test "--revised prints a piece's end to 9 decimals" with scenarios {
   head = "goal tolerance=0.02 min_feed=600 zone=15\n{tight_table}"
   rest = "line x=54 y=22 feed=600\nline x=62 y=16 feed=3000\n"
   pieces = "line x=20.000 y=26.666666667 feed=6000\nline x=30.000 y=40.000 feed=600\n"
-  expect_failing_job(head + "line x=30 y=40 feed=6000\n" + rest, head + pieces + rest)
+  stderr = """
+    FAILED: segment 1.2 (input line 6) is off by 0.0752 mm at 600 mm/min, and the tolerance is 0.0200 mm.
+    FAILED: segment 2 (input line 7) is off by 0.0752 mm at 600 mm/min, and the tolerance is 0.0200 mm.
+
+    """
+  expect run_tool("--revised", head + "line x=30 y=40 feed=6000\n" + rest)
+    == CommandResult { exit_code: 1, stdout: head + pieces + rest, stderr }
 }
 
 test "--revised prints a piece's sweep to 12 decimals" with scenarios {
@@ -484,7 +477,12 @@ test "--revised prints a piece's sweep to 12 decimals" with scenarios {
     arc center_x=0.000 center_y=-20.000 degrees=-77.142857142857 feed=2000
 
     """
-  expect_failing_job(head + "arc center_x=0 center_y=-20 degrees=-180 feed=2000\n", head + pieces)
+  stderr = """
+    FAILED: segment 1.2 (input line 6) is off by 0.0842 mm at 1200 mm/min, and the tolerance is 0.0300 mm.
+
+    """
+  expect run_tool("--revised", head + "arc center_x=0 center_y=-20 degrees=-180 feed=2000\n")
+    == CommandResult { exit_code: 1, stdout: head + pieces, stderr }
 }
 
 test "--revised keeps the decimals that were entered, and never prints -0.000" with scenarios {
@@ -499,20 +497,19 @@ test "--revised keeps the decimals that were entered, and never prints -0.000" w
     arc center_x=0.00025 center_y=0.000 degrees=30.00049 feed=600
 
     """
-  expect_failing_job(head + path, head + new_path)
-}
+  stderr = """
+    FAILED: segment 1 (input line 6) is off by 0.0687 mm at 600 mm/min, and the tolerance is 0.0200 mm.
+    FAILED: segment 2 (input line 7) is off by 0.0687 mm at 600 mm/min, and the tolerance is 0.0200 mm.
 
-fn expect_failing_job(input: Str, printed: Str) {
-  with_tool(() => {
-    run = run_command("--revised", input: input)
-    expect run.stdout == printed and run.exit_code == 1 and run.stderr.starts_with("FAILED")
-  })
+    """
+  expect run_tool("--revised", head + path)
+    == CommandResult { exit_code: 1, stdout: head + new_path, stderr }
 }
 
 test "--revised gives back a job in which nothing is slowed" with scenarios {
   input = "goal tolerance=0.2   min_feed=600 zone=0.1\n{tight_table}"
     + "\tline y=0 x=50.0 feed=6000  \r\n\nline x=50 y=50 feed=6000 # end"
-  expect_revised(input, CommandResult { stdout: input })
+  expect run_tool("--revised", input) == CommandResult { stdout: input }
 }
 
 test "--revised leaves the line of a failure that can't be slowed" with scenarios {
@@ -521,12 +518,12 @@ test "--revised leaves the line of a failure that can't be slowed" with scenario
     FAILED: segment 1 (input line 6) is off by 0.1000 mm at 600 mm/min, and the tolerance is 0.0500 mm.
 
     """
-  expect_revised(input, CommandResult { exit_code: 1, stdout: input, stderr })
+  expect run_tool("--revised", input) == CommandResult { exit_code: 1, stdout: input, stderr }
 }
 
 test "--revised prints no job for input that can't be used" with scenarios {
   input = "goal tolerance=0.02 min_feed=600\n{tight_table}"
     + "line x=50 y=0 feed=6000\nline x=50 y=50 feed=0\n"
   stderr = "contour: line 7: feed must be a whole number from 1 to 1000000\n"
-  expect_revised(input, CommandResult { exit_code: 2, stderr })
+  expect run_tool("--revised", input) == CommandResult { exit_code: 2, stderr }
 }
