@@ -1,11 +1,7 @@
-import ./samples { Strokes, drawn_path, ideal_machine, path_of }
-
-fn job_of(path: List<Segment>, zone: F64?) -> Job {
-  Job { machine: ideal_machine, tolerance: 0.05, min_feed: 1, zone, path }
-}
+import ./samples { Strokes, drawn_path, job_of, path_of }
 
 fn steps_in(shape: Str, zone: F64?) -> Int {
-  step_count(job_of(path_of(["{shape} feed=600"]), zone), 0)
+  step_count(job_of(path_of(["{shape} feed=600"]), zone: zone), 0)
 }
 
 test steps_in {
@@ -26,7 +22,7 @@ data Change { segment: Position, first: Position, last: Position, feed: SmallFee
 
 test "changes give the fewest pieces with those feeds" (batches: List<(List<Change>, SmallFeed)>) {
   lines = List.filled_by(5, i => "line x={5 * (i + 1)} y=0 feed=3")
-  job = job_of(path_of([lines.join("\n")]), 1.0)
+  job = job_of(path_of([lines.join("\n")]), min_feed: 1, zone: 1.0)
   var pieces = undivided(job, job.path), feeds = List.filled(25, 3)
   for (batch, cap) in batches {
     // Each round first lowers the feeds to a cap, and then raises some.
@@ -56,7 +52,7 @@ test "changes give the fewest pieces with those feeds" (batches: List<(List<Chan
 }
 
 test "a piece runs exactly along its steps" (strokes: Strokes, first: u8, more: u8) {
-  job = job_of(drawn_path(strokes), 0.1)
+  job = job_of(drawn_path(strokes), min_feed: 1, zone: 0.1)
   for segment, whole in job.path {
     steps = step_count(job, segment)
     from = Int(first) % steps
@@ -73,7 +69,11 @@ test "a piece runs exactly along its steps" (strokes: Strokes, first: u8, more: 
 
 test "a piece of an arc that's a whole number of degrees has the sweep that one would enter" {
   degrees = each(60, 120, -180, 270, 360)
-  job = job_of(path_of(["arc center_x=57.3 center_y=0 degrees={degrees} feed=600"]), 1.0)
+  job = job_of(
+    path_of(["arc center_x=57.3 center_y=0 degrees={degrees} feed=600"]),
+    min_feed: 1,
+    zone: 1.0,
+  )
   for from in 0..=degrees.abs() - 45 {
     shape = Piece { segment: 0, from, until: from + 45, feed: 600 }.as_segment(job).shape
     expect shape is :arc(curve) and curve.sweep == F64(45 * degrees.sign()).to_radians()

@@ -1,12 +1,7 @@
 import math { pi, tau }
 import vectors { vec2 }
 import ./job { Machine }
-import ./samples { ideal_machine, path_of }
-
-fn commanded_at(moves: [Move], time: F64) -> Point {
-  move = moves.last_where(move => move.starts_at <= time) else panic("the first starts at 0")
-  move.position_at(time)
-}
+import ./samples { commanded_at, ideal_machine, path_of }
 
 // Measures a made-up tool, which is wherever `distort` puts the command of `delay` seconds ago.
 fn errors_of(lines: [Str], delay: F64, distort: fn(Point) -> Point) -> List<F64> {

@@ -1,5 +1,8 @@
 // Examples of what the command prints, which run the real main on a simulated machine.
 import server/scenarios { CommandResult, run_command, start_command }
+import ./samples {
+  bracket_job, frictionless_table, lagging_table, slack_table, tight_table, turning_table,
+}
 
 const straight_job = """
   goal tolerance=0.05 min_feed=600
@@ -10,14 +13,12 @@ const straight_job = """
   line x=100 y=-0.0001 feed=6000
   """
 
-const bracket_job: [u8] = embed "../examples/bracket.job"
-
 // Runs a test's commands on a machine that starts with these files.
 fn with_tool(scene: fn()) {
   scenarios.run(
     main,
     autostart: false,
-    files: [("straight", straight_job), ("bracket", bracket_job.utf8_lossy())],
+    files: [("straight", straight_job), ("bracket", bracket_job)],
     scene,
   )
 }
@@ -57,12 +58,7 @@ test "a failure is named, and the exit code is 1" with scenarios {
 }
 
 test "failures between good segments are named, and the exit code is 1" with scenarios {
-  input = """
-    goal tolerance=0.05 min_feed=600
-    planner acceleration=1000
-    x_axis mass=10 position_gain=50 velocity_gain=20000 friction=0 backlash=0
-    y_axis mass=10 position_gain=50 velocity_gain=20000 friction=0 backlash=0
-    start x=0 y=0
+  input = "goal tolerance=0.05 min_feed=600\n{frictionless_table}" + """
     line x=10 y=0 feed=1200
     line x=20 y=0 feed=1200
 
@@ -89,7 +85,7 @@ test "entering the printed feeds gives the printed errors and cycle time" with s
   first = run_tool("bracket").stdout
   rows = first.lines()[1..7].map(row => row.words().map(word => "{word}"))
   var input = ""
-  for i, piece in bracket_job.utf8_lossy().split_text("feed=6000") {
+  for i, piece in bracket_job.split_text("feed=6000") {
     input.add(piece)
     if i < rows.size { input.add("feed={rows[i][6]}") }
   }
@@ -128,12 +124,7 @@ test "a reader that goes away ends the tool with 141" with scenarios {
 }
 
 test "a line that turns back keeps its feed" with scenarios {
-  input = """
-    goal tolerance=0.03 min_feed=1991
-    planner acceleration=5000 corner_jump=300
-    x_axis mass=25 position_gain=50 velocity_gain=15000 feedforward=1 friction=60 backlash=0.02
-    y_axis mass=10 position_gain=50 velocity_gain=4000 feedforward=1 friction=5 backlash=0
-    start x=0 y=0
+  input = "goal tolerance=0.03 min_feed=1991\n{turning_table}" + """
     line x=-8 y=5 feed=6000
     line x=-18 y=5 feed=6000
     line x=82 y=5 feed=6000
@@ -155,12 +146,7 @@ test "a line that turns back keeps its feed" with scenarios {
 }
 
 test "only the step before a corner is slowed" with scenarios {
-  input = """
-    goal tolerance=0.5098 min_feed=1200 zone=10
-    planner acceleration=5000 corner_jump=6000
-    x_axis mass=10 position_gain=20 velocity_gain=20000 friction=5 backlash=0
-    y_axis mass=10 position_gain=20 velocity_gain=20000 friction=5 backlash=0
-    start x=0 y=0
+  input = "goal tolerance=0.5098 min_feed=1200 zone=10\n{lagging_table}" + """
     line x=40 y=0 feed=6000
     line x=40 y=20 feed=1200
     """
@@ -179,12 +165,7 @@ test "only the step before a corner is slowed" with scenarios {
 }
 
 test "the pieces at a corner that can't be mended are named as failures" with scenarios {
-  input = """
-    goal tolerance=0.02 min_feed=600 zone=25
-    planner acceleration=1000
-    x_axis mass=10 position_gain=50 velocity_gain=20000 friction=5 backlash=0
-    y_axis mass=10 position_gain=50 velocity_gain=20000 friction=5 backlash=0
-    start x=0 y=0
+  input = "goal tolerance=0.02 min_feed=600 zone=25\n{tight_table}" + """
     line x=50 y=0 feed=6000
     line x=50 y=50 feed=6000
     """
@@ -205,12 +186,7 @@ test "the pieces at a corner that can't be mended are named as failures" with sc
 }
 
 test "a diagonal is divided, and later segments keep their numbers" with scenarios {
-  input = """
-    goal tolerance=0.02 min_feed=600 zone=15
-    planner acceleration=1000
-    x_axis mass=10 position_gain=50 velocity_gain=20000 friction=5 backlash=0
-    y_axis mass=10 position_gain=50 velocity_gain=20000 friction=5 backlash=0
-    start x=0 y=0
+  input = "goal tolerance=0.02 min_feed=600 zone=15\n{tight_table}" + """
     line x=30 y=40 feed=6000
     line x=54 y=22 feed=600
     line x=62 y=16 feed=3000
@@ -232,12 +208,7 @@ test "a diagonal is divided, and later segments keep their numbers" with scenari
 }
 
 test "an arc is slowed only where an axis reverses" with scenarios {
-  input = """
-    goal tolerance=0.03 min_feed=1200 zone=12
-    planner acceleration=1000
-    x_axis mass=10 position_gain=50 velocity_gain=20000 friction=5 backlash=0.2 feedback=scale
-    y_axis mass=10 position_gain=50 velocity_gain=20000 friction=5 backlash=0
-    start x=0 y=0
+  input = "goal tolerance=0.03 min_feed=1200 zone=12\n{slack_table}" + """
     arc center_x=0 center_y=-20 degrees=-180 feed=2000
     """
   stdout = """
@@ -255,12 +226,7 @@ test "an arc is slowed only where an axis reverses" with scenarios {
 }
 
 test "a job that's all within tolerance isn't divided" with scenarios {
-  input = """
-    goal tolerance=0.2 min_feed=600 zone=0.1
-    planner acceleration=1000
-    x_axis mass=10 position_gain=50 velocity_gain=20000 friction=5 backlash=0
-    y_axis mass=10 position_gain=50 velocity_gain=20000 friction=5 backlash=0
-    start x=0 y=0
+  input = "goal tolerance=0.2 min_feed=600 zone=0.1\n{tight_table}" + """
     line x=50 y=0 feed=6000
     line x=50 y=50 feed=6000
     """
@@ -278,12 +244,7 @@ test "a job that's all within tolerance isn't divided" with scenarios {
 }
 
 test "a segment that's shorter than two zones isn't divided" with scenarios {
-  input = """
-    goal tolerance=0.02 min_feed=600 zone=25.001
-    planner acceleration=1000
-    x_axis mass=10 position_gain=50 velocity_gain=20000 friction=5 backlash=0
-    y_axis mass=10 position_gain=50 velocity_gain=20000 friction=5 backlash=0
-    start x=0 y=0
+  input = "goal tolerance=0.02 min_feed=600 zone=25.001\n{tight_table}" + """
     line x=50 y=0 feed=6000
     line x=50 y=50 feed=6000
     """
@@ -302,12 +263,7 @@ test "a segment that's shorter than two zones isn't divided" with scenarios {
 }
 
 test "a zone that's too short is refused" with scenarios {
-  input = """
-    goal tolerance=0.02 min_feed=600 zone=0.09
-    planner acceleration=1000
-    x_axis mass=10 position_gain=50 velocity_gain=20000 friction=5 backlash=0
-    y_axis mass=10 position_gain=50 velocity_gain=20000 friction=5 backlash=0
-    start x=0 y=0
+  input = "goal tolerance=0.02 min_feed=600 zone=0.09\n{tight_table}" + """
     line x=50 y=0 feed=6000
     line x=50 y=50 feed=6000
     """
@@ -316,18 +272,16 @@ test "a zone that's too short is refused" with scenarios {
 }
 
 test "a point that may mark thousands is refused" with scenarios {
-  bracket = bracket_job.utf8_lossy()
   stderr = "contour: line 3: acceleration=2.000 has two meanings: "
     + "write 2000 if the point marks thousands, or 2 if it's a decimal point\n"
-  input = bracket.replace("acceleration=2000", "acceleration=2.000")
+  input = bracket_job.replace("acceleration=2000", "acceleration=2.000")
   expect run_tool("", input) == CommandResult { exit_code: 2, stderr }
 }
 
 test "--revised prints no job if a point may mark thousands" with scenarios {
-  bracket = bracket_job.utf8_lossy()
   stderr = "contour: line 6: integral_gain=+800.000 has two meanings: "
     + "write +800000 if the point marks thousands, or +800 if it's a decimal point\n"
-  input = bracket.replace("integral_gain=800000", "integral_gain=+800.000")
+  input = bracket_job.replace("integral_gain=800000", "integral_gain=+800.000")
   expect run_tool("--revised", input) == CommandResult { exit_code: 2, stderr }
 }
 
@@ -355,15 +309,7 @@ test "other points are decimal points" with scenarios {
 }
 
 test "--revised replaces only the line of a slowed segment" with scenarios {
-  head = """
-    goal tolerance=0.5098 min_feed=1200 zone=10
-    planner acceleration=5000 corner_jump=6000
-    x_axis mass=10 position_gain=20 velocity_gain=20000 friction=5 backlash=0
-    y_axis mass=10 position_gain=20 velocity_gain=20000 friction=5 backlash=0
-    start x=0 y=0
-
-
-    """
+  head = "goal tolerance=0.5098 min_feed=1200 zone=10\n{lagging_table}\n"
   path = """
     # the corner
       line  feed=6000 y=-0 x=40   # long side, was feed=9000
@@ -382,7 +328,7 @@ test "--revised replaces only the line of a slowed segment" with scenarios {
 
 // Returns the bracket with its fillet slowed, and these lines for the side that follows it.
 fn revised_bracket(side: Str) -> Text {
-  bracket_job.utf8_lossy()
+  bracket_job
     .replace(
       "arc   center_x=103 center_y=97 degrees=90     feed=6000",
       "arc center_x=103.000 center_y=97.000 degrees=90.000 feed=2961",
@@ -396,21 +342,14 @@ test "--revised prints a job from a file with its new feeds" with scenarios {
 }
 
 test "--revised prints the bracket's zones" with scenarios {
-  input = bracket_job.utf8_lossy().replace("min_feed=200", "min_feed=200 zone=1")
+  input = bracket_job.replace("min_feed=200", "min_feed=200 zone=1")
   stdout = revised_bracket("line x=100.000 y=64.000 feed=6000\nline x=100.000 y=60.000 feed=1730")
     .replace("min_feed=200", "min_feed=200 zone=1")
   expect run_tool("--revised", input) == CommandResult { stdout }
 }
 
 test "--revised prints an arc's pieces, and names its failure on standard error" with scenarios {
-  head = """
-    goal tolerance=0.03 min_feed=1200 zone=12
-    planner acceleration=1000
-    x_axis mass=10 position_gain=50 velocity_gain=20000 friction=5 backlash=0.2 feedback=scale
-    y_axis mass=10 position_gain=50 velocity_gain=20000 friction=5 backlash=0
-    start x=0 y=0
-
-    """
+  head = "goal tolerance=0.03 min_feed=1200 zone=12\n{slack_table}"
   path = "arc center_x=0 center_y=-20 degrees=-180 feed=2000\n"
   new_path = """
     arc center_x=0.000 center_y=-20.000 degrees=-72.000 feed=2000
@@ -425,15 +364,6 @@ test "--revised prints an arc's pieces, and names its failure on standard error"
   expect run_tool("--revised", head + path)
     == CommandResult { exit_code: 1, stdout: head + new_path, stderr }
 }
-
-// All that comes between a job's goal and its path.
-const tight_table = """
-  planner acceleration=1000
-  x_axis mass=10 position_gain=50 velocity_gain=20000 friction=5 backlash=0
-  y_axis mass=10 position_gain=50 velocity_gain=20000 friction=5 backlash=0
-  start x=0 y=0
-
-  """
 
 test "--revised keeps CR LF, and ends an unfinished last line in LF" with scenarios {
   head = "goal tolerance=0.02 min_feed=600 zone=25\n{tight_table}".replace("\n", "\r\n")
@@ -463,14 +393,7 @@ test "--revised prints a piece's end to 9 decimals" with scenarios {
 }
 
 test "--revised prints a piece's sweep to 12 decimals" with scenarios {
-  head = """
-    goal tolerance=0.03 min_feed=1200 zone=8.9
-    planner acceleration=1000
-    x_axis mass=10 position_gain=50 velocity_gain=20000 friction=5 backlash=0.2 feedback=scale
-    y_axis mass=10 position_gain=50 velocity_gain=20000 friction=5 backlash=0
-    start x=0 y=0
-
-    """
+  head = "goal tolerance=0.03 min_feed=1200 zone=8.9\n{slack_table}"
   pieces = """
     arc center_x=0.000 center_y=-20.000 degrees=-77.142857142857 feed=2000
     arc center_x=0.000 center_y=-20.000 degrees=-25.714285714286 feed=1200

@@ -1,4 +1,4 @@
-import ./samples { Bend, Kink, Stroke, Strokes, drawn_path, ideal_machine, path_of }
+import ./samples { Bend, Kink, Stroke, Strokes, commanded_at, drawn_path, ideal_machine, path_of }
 
 test "a line takes as long as its trapezoid, however it's split" {
   whole = plan(ideal_machine, path_of(["line x=100 y=0 feed=6000"]))
@@ -43,11 +43,6 @@ test "any corner between lines and arcs uses all of the allowed jump, and no mor
 test "a tight arc is entered without a stop, at the speed that it can turn at" {
   path = path_of(["line x=50 y=0 feed=6000", "arc center_x=50 center_y=2 degrees=180 feed=6000"])
   expect speed_of(plan(ideal_machine, path)[1].ramp.entry).is_near(37.606, 0.001)
-}
-
-fn commanded_at(moves: [Move], time: F64) -> Point {
-  move = moves.last_where(move => move.starts_at <= time) else return moves[0].shape.point_at(0.0)
-  move.position_at(time)
 }
 
 table Planner | acceleration: F64 | corner_jump: F64 {

@@ -1,9 +1,8 @@
-import ./samples { ideal_machine, path_of }
+import ./samples { job_of, path_of }
 
 // Makes a job of lines that end at these x, in steps of 1 mm.
-fn job_of(ends: [Int]) -> Job {
-  path = path_of([ends.map(x => "line x={x} y=0 feed=6000").join("\n")])
-  Job { machine: ideal_machine, tolerance: 0.05, min_feed: 100, zone: 1.0, path }
+fn lines_to(ends: [Int]) -> Job {
+  job_of(path_of([ends.map(x => "line x={x} y=0 feed=6000").join("\n")]), zone: 1.0)
 }
 
 fn all_at(job: Job, feed: Feed) -> List<Piece> {
@@ -32,7 +31,7 @@ fn searched(job: Job, start: [Piece], stage: Stage, is_harmless: fn(Piece) -> Bo
 }
 
 test "trimming leaves just the steps that need to be slow" {
-  job = job_of([1000])
+  job = lines_to([1000])
   (from, until) = each((0, 1), (1, 999), (437, 440), (990, 1000))
   pieces = searched(job, all_at(job, 600), :trimming, change => {
     change.until <= from or change.from >= until
@@ -42,7 +41,7 @@ test "trimming leaves just the steps that need to be slow" {
 }
 
 test "raising ends within a notch of the highest feed that works" {
-  job = job_of([1000])
+  job = lines_to([1000])
   limit = each(600, 700, 2500, 5999)
   [piece] = searched(job, all_at(job, 600), :raising, change => change.feed <= limit)
     else panic("raising divides nothing")
@@ -50,7 +49,7 @@ test "raising ends within a notch of the highest feed that works" {
 }
 
 test "a failure isn't raised, since it stays at the minimum feed" {
-  job = job_of([1000])
+  job = lines_to([1000])
   var search = Search()
   search.begin(job, :raising, 0.002, all_at(job, 100), Set.of([0]))
   expect search.next_round(job, all_at(job, 100)).is_empty()
@@ -58,12 +57,12 @@ test "a failure isn't raised, since it stays at the minimum feed" {
 
 test "steps that are too short to reach a higher feed aren't offered it" {
   // From rest, 1 mm reaches only 2,683 mm/min.
-  job = job_of([2])
+  job = lines_to([2])
   expect searched(job, all_at(job, 2700), :trimming, _ => true) == all_at(job, 2700)
 }
 
 test "no piece is near two offers of a round, and the longest goes first" {
-  job = job_of([10, 110, 120, 130, 140, 150])
+  job = lines_to([10, 110, 120, 130, 140, 150])
   var search = Search()
   search.begin(job, :restoring, 0.002, all_at(job, 600), Set())
   round = search.next_round(job, all_at(job, 600))
@@ -72,7 +71,7 @@ test "no piece is near two offers of a round, and the longest goes first" {
 }
 
 test "what one stage has refused isn't offered by the next" {
-  job = job_of([20])
+  job = lines_to([20])
   pieces = all_at(job, 600)
   var search = Search()
   search.begin(job, :restoring, 0.002, pieces, Set())
@@ -83,7 +82,7 @@ test "what one stage has refused isn't offered by the next" {
 }
 
 test "weighing offers counts against the budget, even if none is worth a cut" {
-  job = job_of(List.filled_by(200, i => 8 * (i + 1)))
+  job = lines_to(List.filled_by(200, i => 8 * (i + 1)))
   var search = Search(), budget = Budget { spent: 0.0, limit: 10.0 }
   search.begin(job, :splitting, 0.002, all_at(job, 5999), Set())
   expect search.propose(job, all_at(job, 5999), edit budget).is_empty()

@@ -1,23 +1,22 @@
 import ./job { Machine }
 import ./job_file
-import ./samples { Strokes, drawn_path, ideal_axis, ideal_machine, path_of }
-import ./servo { Axis }
-
-fn job_of(lines: [Str], machine: Machine = ideal_machine) -> Job {
-  Job { machine, tolerance: 0.05, min_feed: 100, path: path_of(lines) }
+import ./samples {
+  Strokes, drawn_path, ideal_axis, ideal_machine, job_of, path_of, sticky_table, turning_table,
+  uneven_table,
 }
+import ./servo { Axis }
 
 fn Attempt.feeds(self) -> List<Int> { @path.map(segment => Int(segment.feed)) }
 
 const loose_machine = Machine { ..ideal_machine, x: Axis { ..ideal_axis, backlash: 0.2 } }
 
 test "only the two segments at a corner are slowed" {
-  job = job_of([
+  job = job_of(path_of([
     "line x=50 y=0 feed=6000",
     "line x=52 y=0 feed=6000",
     "line x=52 y=2 feed=6000",
     "line x=52 y=50 feed=6000",
-  ])
+  ]))
 
   Revision { before, after, .. } = revise(job)
   expect before.offenders(job) == [1, 2] and after.offenders(job).is_empty()
@@ -26,11 +25,11 @@ test "only the two segments at a corner are slowed" {
 }
 
 test "a long line that only strayed because of a fillet keeps its feed" {
-  job = job_of([
+  job = job_of(path_of([
     "line x=200 y=0 feed=3000",
     "arc center_x=200 center_y=2 degrees=90 feed=3000",
     "line x=202 y=200 feed=3000",
-  ])
+  ]))
 
   Revision { before, after, .. } = revise(job)
   expect before.offenders(job) == [0, 1, 2] and after.offenders(job).is_empty()
@@ -38,7 +37,10 @@ test "a long line that only strayed because of a fillet keeps its feed" {
 }
 
 test "a circle that the tool leaves before it's closed is slowed, and nothing fails" {
-  job = job_of(["arc center_x=0 center_y=50 degrees=360 feed=6000", "line x=-5 y=0 feed=6000"])
+  job = job_of(path_of([
+    "arc center_x=0 center_y=50 degrees=360 feed=6000",
+    "line x=-5 y=0 feed=6000",
+  ]))
   Revision { before, after, .. } = revise(Job { ..job, tolerance: 0.07 })
   expect before.outcome.errors[0] == before.outcome.errors[1] > 0.07
   expect after.feeds()[0] < 6000 and after.outcome.errors.all(error => error <= 0.07)
@@ -49,7 +51,11 @@ test "a cut that strays onto the one beside it is slowed, and that one isn't" {
   // wide.
   feed = each(2100, 3900)
   job = job_of(
-    ["line x=50 y=50 feed=120", "line x=50.06 y=49.94 feed=120", "line x=0.06 y=-0.06 feed={feed}"],
+    path_of([
+      "line x=50 y=50 feed=120",
+      "line x=50.06 y=49.94 feed=120",
+      "line x=0.06 y=-0.06 feed={feed}",
+    ]),
     Machine { ..ideal_machine, y: Axis { ..ideal_axis, position_gain: 40.0 } },
   )
 
@@ -61,7 +67,7 @@ test "a cut that strays onto the one beside it is slowed, and that one isn't" {
 
 test "a failure doesn't slow the segments that cut well" {
   job = job_of(
-    ["line x=0 y=20 feed=3000", "line x=0 y=30 feed=3000", "line x=5 y=30 feed=3000"],
+    path_of(["line x=0 y=20 feed=3000", "line x=0 y=30 feed=3000", "line x=5 y=30 feed=3000"]),
     loose_machine,
   )
 
@@ -70,13 +76,13 @@ test "a failure doesn't slow the segments that cut well" {
 }
 
 test "an error that slowing doesn't help fails at the minimum feed" {
-  job = job_of(["line x=5 y=0 feed=6000"], loose_machine)
+  job = job_of(path_of(["line x=5 y=0 feed=6000"]), loose_machine)
   after = revise(job).after
   expect after.feeds() == [100] and after.offenders(job) == [0]
 }
 
 test "a step scales the feed by the root of tolerance over error, but takes a tenth to a half" {
-  job = job_of(["line x=5 y=0 feed=6000"])
+  job = job_of(path_of(["line x=5 y=0 feed=6000"]))
   expect lower_feed(job, 6400, 0.0501) == 5760
   expect lower_feed(job, 6400, 0.128) == 4000
   expect lower_feed(job, 6400, 9.0) == 3200
@@ -84,13 +90,13 @@ test "a step scales the feed by the root of tolerance over error, but takes a te
 }
 
 test "a feed below the minimum isn't raised to it" {
-  job = job_of(["line x=1 y=0 feed=60"], loose_machine)
+  job = job_of(path_of(["line x=1 y=0 feed=60"]), loose_machine)
   after = revise(job).after
   expect after.feeds() == [60] and after.offenders(job) == [0]
 }
 
 test "an error that equals the tolerance is within it" {
-  job = job_of(["line x=5 y=0 feed=6000"], loose_machine)
+  job = job_of(path_of(["line x=5 y=0 feed=6000"]), loose_machine)
   expect revise(Job { ..job, tolerance: 0.1 }).after.feeds() == [6000]
   expect revise(Job { ..job, tolerance: 0.0999 }).after.feeds() == [100]
 }
@@ -156,7 +162,7 @@ test "a failure that giving back has cured isn't brought back by a later round" 
   expect revise(job).after.offenders(job) == [0, 1, 4, 7, 9, 10]
 }
 
-const plain_table = """
+const plain_head: Text = """
   goal tolerance=0.05 min_feed=200
   planner acceleration=1000
   x_axis mass=20 position_gain=30 velocity_gain=8000 integral_gain=640000 feedforward=0.5 friction=25 backlash=0.01
@@ -172,20 +178,12 @@ test "a long line isn't held back by a small arc three segments before it" {
     arc center_x=-4 center_y=-5 degrees=360 feed=6000
     line x=96 y=-6 feed=6000
     """
-  job = job_file.parse(plain_table + path)
+  job = job_file.parse(plain_head + path)
   after = revise(job).after
   expect after.feeds()[3] == 6000 and after.offenders(job).is_empty()
 }
 
-// Friction makes some corners worse at a low feed.
-const sticky_table = """
-  goal tolerance=0.1 min_feed=200
-  planner acceleration=500
-  x_axis mass=40 position_gain=30 velocity_gain=8000 integral_gain=320000 feedforward=0.7 friction=25 backlash=0.02 feedback=scale
-  y_axis mass=20 position_gain=30 velocity_gain=4000 integral_gain=160000 feedforward=0.7 friction=60 backlash=0
-  start x=0 y=0
-
-  """
+const sticky_head = "goal tolerance=0.1 min_feed=200\n{sticky_table}"
 
 test "a segment that cuts well at its programmed feed isn't left to fail at the minimum" {
   (arc, line, does_line_fail) = each(
@@ -193,7 +191,7 @@ test "a segment that cuts well at its programmed feed isn't left to fail at the 
     ("arc center_x=-0.6 center_y=-0.8 degrees=-180", "line x=-0.6 y=-0.8", false),
   )
 
-  after = revise(job_file.parse("{sticky_table}{arc} feed=6000\n{line} feed=6000")).after
+  after = revise(job_file.parse("{sticky_head}{arc} feed=6000\n{line} feed=6000")).after
   expect after.feeds()[0] == 6000
   expect after.outcome.errors.map(error => error > 0.1) == [false, does_line_fail]
 }
@@ -227,19 +225,10 @@ test "no segment is slower than programmed for nothing" {
     arc center_x=-4 center_y=-5 degrees={each(-180, 90, 360)} feed=6000
     line {each("x=6 y=-6", "x=-4 y=-5", "x=-10 y=-12")} feed=6000
     """
-  expect_no_needless_slowing(job_file.parse(each(plain_table, sticky_table) + path))
+  expect_no_needless_slowing(job_file.parse(each(plain_head.bytes, sticky_head.bytes) + path))
 }
 
-// On this machine, a line that turns back may only cut well once its neighbors have their feed
-// back.
-const turning_table = """
-  goal tolerance=0.03 min_feed=500
-  planner acceleration=5000 corner_jump=300
-  x_axis mass=25 position_gain=50 velocity_gain=15000 feedforward=1 friction=60 backlash=0.02
-  y_axis mass=10 position_gain=50 velocity_gain=4000 feedforward=1 friction=5 backlash=0
-  start x=0 y=0
-
-  """
+const turning_head = "goal tolerance=0.03 min_feed=500\n{turning_table}"
 
 const out_and_back = """
   line x=-8 y=5 feed=6000
@@ -252,26 +241,17 @@ const out_and_back = """
 test "a line isn't left at the minimum feed if it cuts well at its own, in a short or a long job" {
   set_time_limit(120s)
   onward = List.filled_by(each(0, 30), i => "line x={134 + 2 * i} y=5 feed=6000\n")
-  job = job_file.parse(turning_table + out_and_back + onward.join(""))
+  job = job_file.parse(turning_head + out_and_back + onward.join(""))
   after = revise(job).after
   expect after.feeds()[..4] == [1911, 6000, 6000, 6000] and after.offenders(job).is_empty()
 }
 
-// Its axes answer a change of speed differently, so hard braking on a diagonal makes the tool
-// stray.
-const uneven_table = """
-  goal tolerance=0.03 min_feed=200
-  planner acceleration=5000 corner_jump=300
-  x_axis mass=25 position_gain=30 velocity_gain=15000 integral_gain=450000 feedforward=0.7 friction=5 backlash=0.005
-  y_axis mass=80 position_gain=30 velocity_gain=16000 integral_gain=480000 feedforward=0.7 friction=25 backlash=0
-  start x=0 y=0
-
-  """
+const uneven_head = "goal tolerance=0.03 min_feed=200\n{uneven_table}"
 
 test "a straight cut in short lines is only slowed at its ends" {
   set_time_limit(120s)
   lines = List.filled_by(100, i => "line x={0.6 * F64(i + 1)} y={0.8 * F64(i + 1)} feed=6000\n")
-  job = job_file.parse(uneven_table + lines.join(""))
+  job = job_file.parse(uneven_head + lines.join(""))
   Revision { before, after, .. } = revise(job)
   expect before.offenders(job) == [0, 1, 2, 98, 99] and after.offenders(job).is_empty()
   expect after.feeds()[7..93].all(feed => feed == 6000)
@@ -296,7 +276,7 @@ test "a gentle curve of short lines is slowed only near where it strays, and in 
   curvature: Curvature,
 ) {
   set_time_limit(120s)
-  var text: Text = uneven_table, x = 0.0, y = 0.0, angle = F64(heading).to_radians()
+  var text: Text = uneven_head, x = 0.0, y = 0.0, angle = F64(heading).to_radians()
   for i in 0..count {
     length = chord.millimeters * (1.0 + chord.unevenness * F64(i * i).sin())
     angle += length * F64(curvature) / 1000.0

@@ -1,11 +1,10 @@
 import ./job { Feed }
-import ./samples { ideal_machine, path_of }
+import ./samples { job_of, path_of }
 
 // Makes a job of lines of 1 mm, programmed at 7000, and the same path at these feeds.
 fn slowed_to(feeds: [Feed]) -> (Job, List<Segment>) {
   path = path_of([List.filled_by(feeds.size, i => "line x={i + 1} y=0 feed=7000").join("\n")])
-  job = Job { machine: ideal_machine, tolerance: 0.05, min_feed: 100, path }
-  (job, List.filled_by(path.size, i => Segment { ..path[i], feed: feeds[i] }))
+  (job_of(path), List.filled_by(path.size, i => Segment { ..path[i], feed: feeds[i] }))
 }
 
 fn offered(feeds: [Feed], source: Int, offender: Int) -> List<(Int, Int)> {

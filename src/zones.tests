@@ -1,15 +1,11 @@
 import vectors { vec2 }
 import ./job_file
+import ./samples { bracket_table, mismatched_table, tight_table, tipping_table }
 import ./simulation
 
 fn revised(text: Str) -> Revision { revise(job_file.parse(text)) }
 
-const corner_job = """
-  goal tolerance=0.02 min_feed=600
-  planner acceleration=1000
-  x_axis mass=10 position_gain=50 velocity_gain=20000 friction=5 backlash=0
-  y_axis mass=10 position_gain=50 velocity_gain=20000 friction=5 backlash=0
-  start x=0 y=0
+const corner_job = "goal tolerance=0.02 min_feed=600\n{tight_table}" + """
   line x=50 y=0 feed=6000
   line x=50 y=50 feed=6000
   """
@@ -26,34 +22,22 @@ test "beside a failure, all but the steps at the corner get their feed back" {
   expect after.outcome.errors.map(error => error > 0.02) == [false, true, true, false]
 }
 
-const bracket_machine = """
-  planner acceleration=2000 corner_jump=300
-  x_axis mass=80 position_gain=70 velocity_gain=32000 integral_gain=2.5e6 feedforward=0.7 friction=60 backlash=0.02
-  y_axis mass=25 position_gain=70 velocity_gain=10000 integral_gain=8e5 feedforward=0.7 friction=25 backlash=0.01
-
-  """
-
 test "the plate passes in under 16 s" {
   set_time_limit(120s)
-  plate = """
-    goal tolerance=0.05 min_feed=200 zone=1
-    start x=0 y=0
+  plate = "goal tolerance=0.05 min_feed=200 zone=1\n{bracket_table}" + """
     line x=1000 y=0 feed=12000
     line x=1000 y=500 feed=12000
     line x=0 y=500 feed=12000
     line x=0 y=0 feed=12000
     """
-  outcome = revised(bracket_machine + plate).after.outcome
+  outcome = revised(plate).after.outcome
   expect outcome.seconds < 16.0 and outcome.errors.all(error => error <= 0.05)
 }
 
 fn circle_with(zone: F64) -> Attempt {
-  circle = """
-    goal tolerance=0.02 min_feed=200 zone={zone}
-    start x=200 y=0
-    arc center_x=0 center_y=0 degrees=360 feed=9000
-    """
-  revised(bracket_machine + circle).after
+  goal = "goal tolerance=0.02 min_feed=200 zone={zone}\n"
+  circle = "arc center_x=0 center_y=0 degrees=360 feed=9000"
+  revised(goal + bracket_table.replace("start x=0", "start x=200") + circle).after
 }
 
 test "the circle passes in under 10 s, and is only slow at its three reversals" {
@@ -78,13 +62,8 @@ test "a search that's out of time stops with what it has won" {
 }
 
 test "a side that's too fast all along is slowed less than its corner" {
-  // The mismatched gains put the tool beside a diagonal by feed / 24,000, so 2,400 would do there.
-  diagonals = """
-    goal tolerance=0.1 min_feed=100 zone=1
-    planner acceleration=1000
-    x_axis mass=10 position_gain=50 velocity_gain=20000 friction=0 backlash=0
-    y_axis mass=10 position_gain=40 velocity_gain=20000 friction=0 backlash=0
-    start x=0 y=0
+  // A feed of 2,400 would do along the diagonals.
+  diagonals = "goal tolerance=0.1 min_feed=100 zone=1\n{mismatched_table}" + """
     line x=60 y=60 feed=6000
     line x=0 y=0 feed=6000
     """
@@ -138,25 +117,19 @@ fn expect_no_needless_slowing(job: Job) {
 
 test "no step is slower than programmed for nothing" {
   set_time_limit(120s)
+  goal = "goal tolerance={each(0.02, 0.05)} min_feed=1000 zone={each(1, 4)}\n"
   path = """
-    goal tolerance={each(0.02, 0.05)} min_feed=1000 zone={each(1, 4)}
-    start x=0 y=0
     line x=20 y={each(0, 15)} feed=6000
     {each("line x=20 y=30", "arc center_x=20 center_y=8 degrees=200")} feed=6000
     line x=0 y=30 feed=3000
     """
-  expect_no_needless_slowing(job_file.parse(bracket_machine + path))
+  expect_no_needless_slowing(job_file.parse(goal + bracket_table + path))
 }
 
 // Its first line is 1 mm long. Whole segments leave the corner after the second right at the
 // tolerance.
 fn hook_with(zone: F64, side: Int, tail: Int) -> Revision {
-  hook = """
-    goal tolerance=0.03 min_feed=100 zone={zone}
-    planner acceleration=2000 corner_jump=300
-    x_axis mass=80 position_gain=70 velocity_gain=16000 integral_gain=1280000 feedforward=0.7 friction=25 viscous_friction=200 backlash=0.02
-    y_axis mass=10 position_gain=70 velocity_gain=6000 integral_gain=480000 feedforward=0.7 friction=25 viscous_friction=200 backlash=0
-    start x=0 y=0
+  hook = "goal tolerance=0.03 min_feed=100 zone={zone}\n{tipping_table}" + """
     line x=-1 y=0 feed=6000
     line x=-1 y={side} feed=6000
     line x={tail - 1} y={side} feed=6000
