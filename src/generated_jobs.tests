@@ -6,6 +6,7 @@ import ./job { Job }
 import ./job_file
 import ./main { run_tool }
 import ./motion
+import ./printed_table { Row, read_table }
 import ./revision { Attempt }
 import ./simulation { Outcome }
 import ./zones
@@ -62,15 +63,38 @@ fn draw(steps: [Step], feeds: [Int]) -> Drawing {
   Drawing { text, segments }
 }
 
-fn cells(line: Str) -> List<Text> { line.words().map(word => "{word}") }
+// What the lines below a table have to say.
+data Summary { segments: Int, slowed: Int, before: Outcome, after: Outcome, failures: List<Text> }
+
+fn expect_summary(run: CommandResult, expected: Summary) {
+  Summary { segments, slowed, before, after, failures } = expected
+  lines = read_table(run.stdout).summary
+  [count, time, ..] = lines else panic("a summary begins with a count and a time")
+  expect count.starts_with("Slowed {slowed} of {segments} segment")
+  expect time == "Cycle time: {after.seconds.to_fixed(3)} s (was {before.seconds.to_fixed(3)} s)"
+
+  ending = lines[2..].join("\n")
+  if failures.is_empty() {
+    expect ending == "Every segment is within 0.1000 mm." and run.exit_code == 0
+  } else {
+    expect ending == failures.join("\n") and run.exit_code == 1
+  }
+}
+
+fn Entered.lowest_feed(self) -> Int { min(@feed, 600) }
+
+fn Entered.failure_line(self, row: Row) -> Text {
+  "FAILED: segment {row.number} (input line {@line_number}) is off by {row.new_error} mm "
+    + "at {@lowest_feed()} mm/min, and the tolerance is 0.1000 mm."
+}
 
 test "what's printed for any job keeps the rules" (steps: Steps) with scenarios {
   set_time_limit(120s)
   drawing = draw(steps, steps.map(step => step.speed.feed))
   run = run_tool("", drawing.text)
-  lines = run.stdout.lines()
-  rows = lines[1..=steps.size].map(line => cells(line))
-  new_feeds = rows.map(row => row[6].to_int() else panic("a feed is a whole number"))
+  rows = read_table(run.stdout).rows
+  expect rows.size == steps.size
+  new_feeds = rows.map(row => row.new_feed.to_int() else panic("a feed is a whole number"))
 
   // These two cut the programmed feeds and the printed ones.
   job = job_file.parse(drawing.text)
@@ -79,37 +103,32 @@ test "what's printed for any job keeps the rules" (steps: Steps) with scenarios 
 
   var failures = List<Text>(), slowed = 0
   for i, entered in drawing.segments {
-    Entered { line_number, shape, x, y, feed } = entered
-    expect min(feed, 600) <= new_feeds[i] <= feed
+    expect entered.lowest_feed() <= new_feeds[i] <= entered.feed
     var verdict = "kept"
-    if new_feeds[i] < feed {
+    if new_feeds[i] < entered.feed {
       verdict = "slowed"
       slowed += 1
     }
 
     if after.errors[i] > 0.1 {
       verdict = "FAILED"
-      failures.push(
-        "FAILED: segment {i + 1} (input line {line_number}) is off by {after.errors[i]} mm "
-          + "at {min(feed, 600)} mm/min, and the tolerance is 0.1000 mm."
-      )
+      failures.push(entered.failure_line(rows[i]))
     }
 
-    expect rows[i].join(" ")
-      == "{i + 1} {shape} {x}.000 {y}.000 {feed} {before.errors[i]} "
-        + "{new_feeds[i]} {after.errors[i]} {verdict}"
+    expect rows[i] == Row {
+      number: "{i + 1}",
+      shape: entered.shape,
+      x: "{entered.x}.000",
+      y: "{entered.y}.000",
+      feed: "{entered.feed}",
+      error: "{before.errors[i]}",
+      new_feed: "{new_feeds[i]}",
+      new_error: "{after.errors[i]}",
+      verdict,
+    }
   }
 
-  [gap, count, time, ..] = lines[steps.size + 1..] else panic("a summary follows the table")
-  expect gap == "" and count.starts_with("Slowed {slowed} of {steps.size} segment")
-  expect time == "Cycle time: {after.seconds.to_fixed(3)} s (was {before.seconds.to_fixed(3)} s)"
-
-  ending = lines[steps.size + 4..].join("\n")
-  if failures.is_empty() {
-    expect ending == "Every segment is within 0.1000 mm." and run.exit_code == 0
-  } else {
-    expect ending == failures.join("\n") and run.exit_code == 1
-  }
+  expect_summary(run, Summary { segments: steps.size, slowed, before, after, failures })
 }
 
 table Zone | millimeters: F64 {
@@ -119,11 +138,10 @@ table Zone | millimeters: F64 {
 }
 
 // Returns where the step ends that a row ends on, as a fraction of its segment.
-fn end_of_row(row: [Text], shape: Shape, zone: F64, after: F64) -> F64 {
+fn end_of_row(row: Row, shape: Shape, zone: F64, after: F64) -> F64 {
   var steps = 1
   while shape.length() / F64(steps + 1) >= zone - 1e-6 { steps += 1 }
-  [x, y] = row[2..4].map(cell => cell.to_float() else panic("a coordinate is a number"))
-    else panic("a point has two coordinates")
+  (some(x), some(y)) = (row.x.to_float(), row.y.to_float()) else panic("coordinates are numbers")
   List.filled_by(steps, step => F64(step + 1) / F64(steps)).first_where(fraction => {
     fraction > after and (shape.point_at(fraction) - vec2(x, y)).length() < 0.001
   }) else panic("a row ends on a step")
@@ -156,39 +174,35 @@ fn expect_errors(job: Job, printed: [Text], entered: Outcome, own: Attempt, text
 fn expect_zoned_rules(steps: [Step], zone: Zone) {
   drawing = draw(steps, steps.map(step => step.speed.feed))
   job = job_file.parse(drawing.text)
-  whole = revision.revise(job).after.outcome
+  unzoned = revision.revise(job).after.outcome
   revised = zones.revise(Job { ..job, zone: zone.millimeters })
   run = run_tool("", drawing.text.replace("goal", "goal zone={zone.millimeters}"))
-  (table_text, some(summary)) =
-    run.stdout.cut_text("\n\n") else panic("a summary follows the table")
-  rows = table_text.lines()[1..].map(line => cells(line))
-  groups = rows.chunks_by(row => "{row[0].cut('.').0}")
+  printed = read_table(run.stdout)
+  groups = printed.rows_by_segment()
   expect groups.size == steps.size
 
   var old_text = draw([], []).text, new_text = draw([], []).text
   var failures = List<Text>(), slowed = 0
   for i, pieces in groups {
-    Entered { line_number, shape, feed, .. } = drawing.segments[i]
-    if pieces.any(row => row[6] != row[4]) { slowed += 1 }
+    entered = drawing.segments[i]
+    if pieces.any(row => not row.keeps_feed()) { slowed += 1 }
     var from = 0.0
     for piece, row in pieces {
       until = end_of_row(row, job.path[i].shape, zone.millimeters, from)
-      old_text.add("{entered_part(job.path[i].shape, from, until)} feed={row[4]}\n")
-      new_text.add("{entered_part(job.path[i].shape, from, until)} feed={row[6]}\n")
+      old_text.add("{entered_part(job.path[i].shape, from, until)} feed={row.feed}\n")
+      new_text.add("{entered_part(job.path[i].shape, from, until)} feed={row.new_feed}\n")
       from = until
 
       number = if pieces.size == 1 { "{i + 1}" } else { "{i + 1}.{piece + 1}" }
-      expect row[0] == number and row[1] == shape and row[4] == "{feed}"
-      expect row[6].to_int() is some(new_feed) and min(feed, 600) <= new_feed <= feed
-      expect piece == 0 or row[6] != pieces[piece - 1][6]
-      if row[7].to_float() is some(error) and error <= 0.1 {
-        expect row[8] == if row[6] == row[4] { "kept" } else { "slowed" }
+      expect row.number == number and row.shape == entered.shape and row.feed == "{entered.feed}"
+      expect row.new_feed.to_int() is some(feed) and entered.lowest_feed() <= feed <= entered.feed
+      expect piece == 0 or row.new_feed != pieces[piece - 1].new_feed
+      if row.new_error.to_float() is some(error) and error <= 0.1 {
+        expect row.verdict == if row.keeps_feed() { "kept" } else { "slowed" }
       } else {
-        expect row[8] == "FAILED" and row[6] == "{min(feed, 600)}" and whole.errors[i] > 0.1
-        failures.push(
-          "FAILED: segment {number} (input line {line_number}) is off by {row[7]} mm "
-            + "at {row[6]} mm/min, and the tolerance is 0.1000 mm."
-        )
+        expect row.verdict == "FAILED" and row.new_feed == "{entered.lowest_feed()}"
+        expect unzoned.errors[i] > 0.1
+        failures.push(entered.failure_line(row))
       }
     }
 
@@ -197,19 +211,10 @@ fn expect_zoned_rules(steps: [Step], zone: Zone) {
 
   before = simulation.cut(job.machine, job_file.parse(old_text).path)
   after = simulation.cut(job.machine, job_file.parse(new_text).path)
-  expect_errors(job, rows.map(row => row[5]), before, revised.before, old_text)
-  expect_errors(job, rows.map(row => row[7]), after, revised.after, new_text)
-  expect after.seconds <= whole.seconds + 1e-9
-
-  lines = summary.lines()
-  expect lines[0].starts_with("Slowed {slowed} of {steps.size} segment")
-  expect lines[1]
-    == "Cycle time: {after.seconds.to_fixed(3)} s (was {before.seconds.to_fixed(3)} s)"
-  if failures.is_empty() {
-    expect lines[2..].join("\n") == "Every segment is within 0.1000 mm." and run.exit_code == 0
-  } else {
-    expect lines[2..].join("\n") == failures.join("\n") and run.exit_code == 1
-  }
+  expect_errors(job, printed.rows.map(row => row.error), before, revised.before, old_text)
+  expect_errors(job, printed.rows.map(row => row.new_error), after, revised.after, new_text)
+  expect after.seconds <= unzoned.seconds + 1e-9
+  expect_summary(run, Summary { segments: steps.size, slowed, before, after, failures })
 }
 
 test "what's printed for any job with a zone keeps the rules" (steps: Steps, zone: Zone)
@@ -239,10 +244,9 @@ test "--revised prints the table's rows in place of each slowed segment" (steps:
   input = drawing.text.replace("goal", goal)
   path = job_file.parse(input).path
   plain = run_tool("", input)
-  rows = plain.stdout.cut_text("\n\n").0.lines()[1..].map(line => cells(line))
   var lines = input.lines().map(line => "{line}\n")
-  for i, pieces in rows.chunks_by(row => "{row[0].cut('.').0}") {
-    if pieces.all(row => row[6] == row[4]) { continue }
+  for i, pieces in read_table(plain.stdout).rows_by_segment() {
+    if pieces.all(row => row.keeps_feed()) { continue }
     step = zone?.millimeters else path[i].shape.length()
     lines[drawing.segments[i].line_number - 1] = copied_by_hand(pieces, path[i].shape, step)
   }
@@ -256,18 +260,18 @@ test "--revised prints the table's rows in place of each slowed segment" (steps:
 }
 
 // Returns the lines for one segment's rows of the table. An arc's center is on the grid.
-fn copied_by_hand(rows: [List<Text>], shape: Shape, zone: F64) -> Text {
+fn copied_by_hand(rows: [Row], shape: Shape, zone: F64) -> Text {
   var text = "", from = 0.0
   for row in rows {
     until = end_of_row(row, shape, zone, from)
     text.add(match shape {
       :line(_) =>
-        "line x={by_hand(shape.point_at(until).x, 9)} " + "y={by_hand(shape.point_at(until).y, 9)}"
+        "line x={by_hand(shape.point_at(until).x, 9)} y={by_hand(shape.point_at(until).y, 9)}"
       :arc(curve) => "arc center_x={curve.center.x}.000 center_y={curve.center.y}.000 "
         + "degrees={by_hand(curve.sweep.to_degrees() * (until - from), 12)}"
     })
 
-    text.add(" feed={row[6]}\n")
+    text.add(" feed={row.new_feed}\n")
     from = until
   }
 

@@ -1,5 +1,6 @@
 // Examples of what the command prints, which run the real main on a simulated machine.
 import server/scenarios { CommandResult, run_command, start_command }
+import ./printed_table { Row, read_table }
 import ./samples {
   bracket_job, frictionless_table, lagging_table, slack_table, tight_table, turning_table,
 }
@@ -82,24 +83,24 @@ test "failures between good segments are named, and the exit code is 1" with sce
 }
 
 test "entering the printed feeds gives the printed errors and cycle time" with scenarios {
-  first = run_tool("bracket").stdout
-  rows = first.lines()[1..7].map(row => row.words().map(word => "{word}"))
+  first = read_table(run_tool("bracket").stdout)
   var input = ""
   for i, piece in bracket_job.split_text("feed=6000") {
     input.add(piece)
-    if i < rows.size { input.add("feed={rows[i][6]}") }
+    if first.rows.get(i) is some(row) { input.add("feed={row.new_feed}") }
   }
 
-  second = run_tool("", input).stdout
-  for i, row in rows {
-    expect row[8] == if row[4] == row[6] { "kept" } else { "slowed" }
-    expect second.lines()[i + 1].words().list()[4..].join(" ")
-      == "{row[6]} {row[7]} {row[6]} {row[7]} kept"
+  second = read_table(run_tool("", input).stdout)
+  expect first.rows.size == second.rows.size == 6
+  for i, row in first.rows {
+    expect row.verdict == if row.keeps_feed() { "kept" } else { "slowed" }
+    expect second.rows[i]
+      == Row { ..row, feed: row.new_feed, error: row.new_error, verdict: "kept" }
   }
 
-  expect rows.any(row => row[8] == "slowed")
-  expect first.lines()[9].starts_with("Cycle time")
-  expect second.lines()[9].cut('(').0 == first.lines()[9].cut('(').0
+  expect first.rows.any(row => row.verdict == "slowed")
+  expect first.summary[1].starts_with("Cycle time")
+  expect second.summary[1].cut('(').0 == first.summary[1].cut('(').0
 }
 
 test "input that can't be used gets a message, and the exit code is 2" with scenarios {
