@@ -273,6 +273,19 @@ test "a zone that's too short is refused" with scenarios {
   expect run_tool("", input) == CommandResult { exit_code: 2, stderr }
 }
 
+test "an unstable axis is refused" with scenarios {
+  input = """
+    goal tolerance=0.05 min_feed=600
+    planner acceleration=1000
+    x_axis mass=10 position_gain=50 velocity_gain=20000 friction=0 backlash=0
+    y_axis mass=10 position_gain=50 velocity_gain=90000 friction=0 backlash=0
+    start x=0 y=0
+    line x=10 y=0 feed=1200
+    """
+  stderr = "contour: line 4: with this mass and these gains, the axis is unstable at any feed\n"
+  expect run_tool("", input) == CommandResult { exit_code: 2, stderr }
+}
+
 test "a point that may mark thousands is refused" with scenarios {
   stderr = "contour: line 3: acceleration=2.000 has two meanings: "
     + "write 2000 if the point marks thousands, or 2 if it's a decimal point\n"

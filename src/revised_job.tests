@@ -2,7 +2,7 @@ import vectors { vec2 }
 import ./job { Feed }
 import ./job_file
 import ./revision { Attempt }
-import ./samples { job_head }
+import ./samples { job_head, stopping_table }
 import ./simulation { Outcome }
 import ./zones
 
@@ -183,15 +183,6 @@ fn expect_cuts_as_checked(input: Str) {
     expect (outcome.errors[i].units - revised.after.outcome.errors[i].units).abs() <= 1
   }
 }
-
-// With no `corner_jump`, the least kink that counts as a corner is a full stop.
-const stopping_table = """
-  planner acceleration=2000
-  x_axis mass=80 position_gain=50 velocity_gain=16000 integral_gain=480000 feedforward=1 friction=25 backlash=0.02
-  y_axis mass=25 position_gain=50 velocity_gain=5000 integral_gain=150000 feedforward=1 friction=5 backlash=0.02
-  start x=0 y=0
-
-  """
 
 test "a short piece of a diagonal isn't printed with a kink" {
   goal = "goal tolerance=0.03 min_feed=500 zone=0.2\n"

@@ -1,8 +1,8 @@
 import ./job { Machine }
 import ./job_file
 import ./samples {
-  Strokes, drawn_path, ideal_axis, ideal_machine, job_of, path_of, sticky_table, turning_table,
-  uneven_table,
+  Strokes, drawn_path, ideal_axis, ideal_machine, job_of, out_and_back, path_of, sticky_table,
+  turning_table, uneven_table,
 }
 import ./servo { Axis }
 
@@ -225,18 +225,11 @@ test "no segment is slower than programmed for nothing" {
     arc center_x=-4 center_y=-5 degrees={each(-180, 90, 360)} feed=6000
     line {each("x=6 y=-6", "x=-4 y=-5", "x=-10 y=-12")} feed=6000
     """
-  expect_no_needless_slowing(job_file.parse(each(plain_head.bytes, sticky_head.bytes) + path))
+  head = each(plain_head, sticky_head)
+  expect_no_needless_slowing(job_file.parse(head + path))
 }
 
 const turning_head = "goal tolerance=0.03 min_feed=500\n{turning_table}"
-
-const out_and_back = """
-  line x=-8 y=5 feed=6000
-  line x=-18 y=5 feed=6000
-  line x=82 y=5 feed=6000
-  line x=132 y=5 feed=6000
-
-  """
 
 test "a line isn't left at the minimum feed if it cuts well at its own, in a short or a long job" {
   set_time_limit(120s)

@@ -125,6 +125,24 @@ pub const tipping_table = """
 
   """
 
+// With no `corner_jump`, the least kink that counts as a corner is a full stop.
+pub const stopping_table = """
+  planner acceleration=2000
+  x_axis mass=80 position_gain=50 velocity_gain=16000 integral_gain=480000 feedforward=1 friction=25 backlash=0.02
+  y_axis mass=25 position_gain=50 velocity_gain=5000 integral_gain=150000 feedforward=1 friction=5 backlash=0.02
+  start x=0 y=0
+
+  """
+
+// Its third line turns back along the second.
+pub const out_and_back = """
+  line x=-8 y=5 feed=6000
+  line x=-18 y=5 feed=6000
+  line x=82 y=5 feed=6000
+  line x=132 y=5 feed=6000
+
+  """
+
 // Reads a path that starts at the origin.
 pub fn path_of(lines: [Str]) -> List<Segment> { job_file.parse(job_head + lines.join("\n")).path }
 
