@@ -7,9 +7,9 @@ import ./job_file
 import ./main { run_tool }
 import ./motion
 import ./printed_table { Row, read_table }
-import ./revision { Attempt }
+import ./segment_search { Attempt }
 import ./simulation { Outcome }
-import ./zones
+import ./zone_search
 
 // Generated jobs lie on a grid of whole millimeters, so that where each segment ends can be worked
 // out here without the program's geometry.
@@ -174,8 +174,8 @@ fn expect_errors(job: Job, printed: [Text], entered: Outcome, own: Attempt, text
 fn expect_zoned_rules(steps: [Step], zone: Zone) {
   drawing = draw(steps, steps.map(step => step.speed.feed))
   job = job_file.parse(drawing.text)
-  unzoned = revision.revise(job).after.outcome
-  revised = zones.revise(Job { ..job, zone: zone.millimeters })
+  unzoned = segment_search.revise(job).after.outcome
+  revised = zone_search.revise(Job { ..job, zone: zone.millimeters })
   run = run_tool("", drawing.text.replace("goal", "goal zone={zone.millimeters}"))
   printed = read_table(run.stdout)
   groups = printed.rows_by_segment()

@@ -4,7 +4,7 @@ import system
 import ./job_file
 import ./report
 import ./revised_job
-import ./zones
+import ./zone_search
 
 const out_of_tolerance: u8 = 1
 const bad_input: u8 = 2
@@ -31,15 +31,15 @@ fn main() -> u8 {
 }
 
 fn run_job(options: Options) -> u8 {
-  claim before zones.revise(given) {
+  claim before zone_search.revise(given) {
     last job_file.parse(_) returned job and identical(given, job)
   }
 
-  claim after job_file.parse(_) returned _ { zones.revise called }
+  claim after job_file.parse(_) returned _ { zone_search.revise called }
 
   // Unless the output is lost, the exit code is 1 if any row is out of tolerance and otherwise 0.
   claim if result != 3 {
-    every zones.revise(job) returned revised {
+    every zone_search.revise(job) returned revised {
       has_failure = revised.after.outcome.errors.any(error => error > job.tolerance)
       result == (if has_failure { 1 } else { 0 })
     }
@@ -49,7 +49,7 @@ fn run_job(options: Options) -> u8 {
   // revision's feeds, and the failure lines go to standard error.
   claim if result != 3 {
     every job_file.parse(input) returned job {
-      revised = zones.revise(job)
+      revised = zone_search.revise(job)
       if options.revised {
         io.printed() == revised_job.rewrite(input, revised)
           and Stderr.write.calls.flat_map(call => call.args.bytes)
@@ -69,7 +69,7 @@ fn run_job(options: Options) -> u8 {
     return report_error(bad_input, place + mistake.message)
   }
 
-  revised = zones.revise(job)
+  revised = zone_search.revise(job)
   output = if options.revised {
     revised_job.rewrite(input, revised)
   } else {

@@ -2,7 +2,7 @@
 import unicode
 import ./geometry { Shape }
 import ./job { Job, Segment }
-import ./revision { Attempt, Revision }
+import ./segment_search { Attempt, Revision }
 
 pub fn describe(job: Job, revised: Revision) -> Text {
   claim result.ends_with(verdict(job, revised.after))

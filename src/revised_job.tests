@@ -1,10 +1,10 @@
 import vectors { vec2 }
 import ./job { Feed }
 import ./job_file
-import ./revision { Attempt }
+import ./segment_search { Attempt }
 import ./samples { job_head, stopping_table }
 import ./simulation { Outcome }
-import ./zones
+import ./zone_search
 
 // Divides each of the job's segments into equal rows, one for each of its new feeds.
 fn revision_of(input: [u8], feeds: [List<Feed>]) -> Revision {
@@ -173,7 +173,7 @@ test "any path reads back as its rows" (moves: List<Move>) {
 // within one in the last digit that the table shows.
 fn expect_cuts_as_checked(input: Str) {
   job = job_file.parse(input)
-  revised = zones.revise(job)
+  revised = zone_search.revise(job)
   entered = job_file.parse(rewrite(input, revised)).path
   outcome = simulation.cut(job.machine, entered)
   expect entered.size == revised.after.path.size

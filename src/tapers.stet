@@ -1,9 +1,9 @@
 // On short lines, slowing can spread without end. The tool brakes hard ahead of a slowed line and
 // strays there, and slowing that line too only moves the braking back. This proposes to taper the
 // feed across the lines that slowing has spread over, which makes the change of speed gentle. It
-// decides nothing, since the revision module tries each taper.
+// decides nothing, since the segment search tries each taper.
 import ./job { Job, Segment }
-import ./recovery { Proposal }
+import ./segment_proposals { Proposal }
 
 // Slowing that has spread over fewer segments than this is left to stop by itself.
 const min_spread = 4

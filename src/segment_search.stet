@@ -1,6 +1,6 @@
 // Finds the new feeds, by slowing the segments that are out of tolerance and cutting again.
 import ./job { Feed, Job, Millimeters, Segment }
-import ./recovery { Proposal, Search, Stage }
+import ./segment_proposals { Proposal, Search, Stage }
 import ./simulation { Outcome }
 import ./tapers { Spread }
 

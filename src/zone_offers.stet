@@ -1,6 +1,6 @@
 // Proposes steps of slowed pieces that might take a higher feed. It decides nothing, since the
-// zones module tries each offer.
-import ./budget { Budget }
+// zone search tries each offer.
+import ./zone_budget { Budget }
 import ./division { Piece, index_at, rows_of, with_raises }
 import ./job { Feed, Job }
 import ./motion

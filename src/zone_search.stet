@@ -1,10 +1,10 @@
 // Slows only the parts of segments that need it. It starts from the feeds for whole segments, and
 // keeps a change only if that saves time and adds no failure, so zones never cost anything.
-import ./budget { Budget }
+import ./zone_budget { Budget }
 import ./division { Piece, index_at, is_division, rows_of, slows, with_raises }
 import ./job { Job, Segment }
-import ./offers { Offer, Search, Stage }
-import ./revision { Attempt, Revision, is_settled }
+import ./zone_offers { Offer, Search, Stage }
+import ./segment_search { Attempt, Revision, is_settled }
 import ./simulation
 
 // A division of the path, and how it cut. The attempt has a row for each piece.
@@ -88,20 +88,20 @@ spec fn is_revision_by(job: Job, pieces: [Piece], revised: Revision, whole: Atte
 
 pub fn revise(job: Job) -> Revision {
   claim any pieces: List<Piece> {
-    is_revision_by(job, pieces, result, revision.revise(job).after)
+    is_revision_by(job, pieces, result, segment_search.revise(job).after)
   }
 
   claim is_settled(result.after, job)
-  claim not (result.after.outcome.seconds > revision.revise(job).after.outcome.seconds)
+  claim not (result.after.outcome.seconds > segment_search.revise(job).after.outcome.seconds)
 
   // A job that cuts well isn't divided, and nor is one without a zone or a segment of two steps.
-  claim if revision.revise(job).before.outcome.errors.all(error => error <= job.tolerance)
+  claim if segment_search.revise(job).before.outcome.errors.all(error => error <= job.tolerance)
       or job.zone is none
       or every i in 0..job.path.size { division.step_count(job, i) == 1 } {
-    identical(result, revision.revise(job))
+    identical(result, segment_search.revise(job))
   }
 
-  whole = revision.revise(job)
+  whole = segment_search.revise(job)
   pieces = division.undivided(job, whole.after.path)
   prove is_revision_by(job, pieces, whole, whole.after)
   if not pieces.any(piece => piece.steps() > 1 and piece.is_slowed(job)) { return whole }
@@ -240,8 +240,8 @@ fn Layout.tipped_since(self, job: Job, earlier: Layout) -> Set<Int> {
     was = earlier.pieces[index_at(earlier.pieces, piece)]
     piece.feed == was.feed
       and piece.steps() < was.steps()
-      and offers.seconds_at_feed(job, piece)
-        > offers.reach_seconds(job, job.path[piece.segment].feed)
+      and zone_offers.seconds_at_feed(job, piece)
+        > zone_offers.reach_seconds(job, job.path[piece.segment].feed)
       and F64(@attempt.outcome.errors[index].units) <= (1.0 + max_tip) * F64(job.tolerance.units)
   }))
 }
@@ -301,7 +301,7 @@ fn settle(job: Job, start: Layout, edit budget: Budget) -> Layout? {
   }
 
   var layout = start, is_first_round = true
-  while revision.slow_offenders(job, layout.attempt) is some(path) {
+  while segment_search.slow_offenders(job, layout.attempt) is some(path) {
     invariant is_sound(job, layout)
     invariant every segment: Int {
       if slows(job, layout.pieces, segment) or is_astray(job, layout, segment) {

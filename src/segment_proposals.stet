@@ -1,6 +1,6 @@
 // Slowing goes too far when a segment only strayed because of its neighbor, as a long line does
-// after a tight fillet. This proposes feeds to give back. It decides nothing, since the revision
-// module tries each proposal.
+// after a tight fillet. This proposes feeds to give back. It decides nothing, since the segment
+// search tries each proposal.
 import ./job { Segment }
 
 // A proposal has to be worth a round. The second limit also keeps a run of tiny segments, which are

@@ -11,7 +11,7 @@ const corner_job = "goal tolerance=0.02 min_feed=600\n{tight_table}" + """
   """
 
 test "if no segment has two steps, the answer is as without a zone" {
-  whole = revision.revise(job_file.parse(corner_job))
+  whole = segment_search.revise(job_file.parse(corner_job))
   expect revised(corner_job.replace("goal", each("goal", "goal zone=25.001"))) == whole
 }
 
