@@ -1,6 +1,6 @@
 // Finds the new feeds, by slowing the segments that are out of tolerance and cutting again.
 import ./job { Feed, Job, Millimeters, Segment }
-import ./segment_proposals { Proposal, Search, Stage }
+import ./segment_proposals { Proposal, Proposer, Strategy }
 import ./simulation { Outcome }
 import ./tapers { Spread }
 
@@ -81,7 +81,7 @@ pub fn revise(job: Job) -> Revision {
   }
 
   var effort = 0.0
-  before = Attempt(job, job.path, edit effort)
+  before = Attempt.cut(job, job.path, edit effort)
   if before.offenders(job).is_empty() { return Revision { before, after: before, effort } }
   settled = settle(job, before, edit effort)
   bisected = give_back(job, settled, :bisecting, edit effort)
@@ -114,7 +114,7 @@ pub fn Revision.slowed_lines(self) -> Set<Int> {
   line_numbers
 }
 
-pub fn Attempt.new(job: Job, take path: List<Segment>, edit effort: F64) -> Attempt {
+pub fn Attempt.cut(job: Job, take path: List<Segment>, edit effort: F64) -> Attempt {
   outcome = simulation.cut(job.machine, path)
   effort += outcome.effort
   Attempt { path, outcome }
@@ -154,13 +154,13 @@ fn settle(job: Job, start: Attempt, edit effort: F64) -> Attempt {
 
     proposals =
       harmless_tapers(job, slowed, Set.of(attempt.offenders(job)), edit spread, edit effort)
-    attempt = Attempt(job, with_proposals(job, slowed, proposals), edit effort)
+    attempt = Attempt.cut(job, with_proposals(job, slowed, proposals), edit effort)
   }
 
   attempt
 }
 
-// Cuts the path with the tapers that are on offer, if any, and returns the feeds of those that did
+// Cuts the path with the proposed tapers, if any, and returns the feeds of those that did
 // no harm. A segment that was out of tolerance may stay so, unless it got a higher feed.
 fn harmless_tapers(
   job: Job,
@@ -173,7 +173,7 @@ fn harmless_tapers(
   if round.is_empty() { return [] }
 
   tapered = with_proposals(job, path, round.flat_map(taper => taper.proposals))
-  trial = Attempt(job, tapered, edit effort)
+  trial = Attempt.cut(job, tapered, edit effort)
   var harmed = List.filled(path.size, false)
   for i in trial.offenders(job) {
     harmed[i] = not offenders.has(i) or trial.path[i].feed > path[i].feed
@@ -232,7 +232,7 @@ fn lower_feed(job: Job, feed: Feed, error: Millimeters) -> Feed {
 
 // Wins back feed that settling took needlessly. A round is kept only if, once it's settled in turn,
 // it saves time and adds no failure.
-fn give_back(job: Job, settled: Attempt, stage: Stage, edit effort: F64) -> Attempt {
+fn give_back(job: Job, settled: Attempt, strategy: Strategy, edit effort: F64) -> Attempt {
   proved require is_only_slower(settled.path, job), is_settled(settled, job)
   proved require identical(settled.outcome, simulation.cut(job.machine, settled.path))
   claim is_only_slower(result.path, job), is_settled(result, job)
@@ -245,19 +245,19 @@ fn give_back(job: Job, settled: Attempt, stage: Stage, edit effort: F64) -> Atte
 
   claim is_no_worse(result.outcome, settled.outcome, job)
 
-  var search = Search(stage, job.path, settled.path), best = settled
+  var proposer = Proposer(strategy, job.path, settled.path), best = settled
   loop {
     failures = Set.of(best.offenders(job))
-    round = search.propose(failures)
+    round = proposer.propose(failures)
     if round.is_empty() { return best }
 
     // A failure may stay one, unless it's to get its feed back.
     excused = failures.difference(Set.of(round.map(proposal => proposal.index)))
-    trial = Attempt(job, with_proposals(job, best.path, round), edit effort)
-    harmless = search.learn(round, trial.offenders(job).filter(i => not excused.has(i)))
+    trial = Attempt.cut(job, with_proposals(job, best.path, round), edit effort)
+    harmless = proposer.learn(round, trial.offenders(job).filter(i => not excused.has(i)))
     if harmless.is_empty() { continue }
 
-    faster = Attempt(job, with_proposals(job, best.path, harmless), edit effort)
+    faster = Attempt.cut(job, with_proposals(job, best.path, harmless), edit effort)
     next = settle(job, faster, edit effort)
     if next.outcome.seconds < best.outcome.seconds
         and next.offenders(job).all(i => best.outcome.errors[i] > job.tolerance) {
@@ -268,7 +268,7 @@ fn give_back(job: Job, settled: Attempt, stage: Stage, edit effort: F64) -> Atte
   }
 }
 
-// A programmed feed may do no harm once a neighbor has its own back, so they're all offered again
+// A programmed feed may do no harm once a neighbor has its own back, so they're all proposed again
 // until that wins nothing.
 fn restore(job: Job, settled: Attempt, edit effort: F64) -> Attempt {
   proved require is_only_slower(settled.path, job), is_settled(settled, job)
@@ -285,14 +285,14 @@ fn restore(job: Job, settled: Attempt, edit effort: F64) -> Attempt {
 
   var best = settled
   loop {
-    next = give_back(job, best, :restoring, edit effort)
+    next = give_back(job, best, :retrying, edit effort)
     if not (next.outcome.seconds < best.outcome.seconds) { return best }
     best = next
   }
 }
 
-// A round only estimates what each of its offers saves, and may blame one for another's harm. This
-// cuts each by itself.
+// A round only estimates what each proposal saves, and may blame one for another's harm. This cuts
+// each by itself.
 fn restore_one_by_one(job: Job, settled: Attempt, edit effort: F64) -> Attempt {
   proved require is_only_slower(settled.path, job), is_settled(settled, job)
   proved require identical(settled.outcome, simulation.cut(job.machine, settled.path))
@@ -309,7 +309,7 @@ fn restore_one_by_one(job: Job, settled: Attempt, edit effort: F64) -> Attempt {
       invariant has_won or every done in 0..i { not is_slow_for_nothing(job, best, done) }
 
       if best.path[i].feed == programmed.feed { continue }
-      trial = Attempt(job, best.path[..i] + [programmed] + best.path[i + 1..], edit effort)
+      trial = Attempt.cut(job, best.path[..i] + [programmed] + best.path[i + 1..], edit effort)
       if trial.outcome.seconds < best.outcome.seconds
           and trial.offenders(job)
             .all(other => other != i and best.outcome.errors[other] > job.tolerance) {

@@ -157,7 +157,7 @@ const cured_job = """
 test "a failure that giving back has cured isn't brought back by a later round" {
   job = job_file.parse(cured_job)
   var effort = 0.0
-  before = Attempt(job, job.path, edit effort)
+  before = Attempt.cut(job, job.path, edit effort)
   expect settle(job, before, edit effort).offenders(job) == [0, 1, 4, 5, 7, 9, 10]
   expect revise(job).after.offenders(job) == [0, 1, 4, 7, 9, 10]
 }

@@ -21,7 +21,7 @@ const notch = 1.02
 
 const split_parts = 8
 
-// The measured effort of looking at a bracket, or at a piece near an offer. On a curve of short
+// The measured effort of looking at a probe, or at a piece near an offer. On a curve of short
 // lines, there may be more of that than of cutting.
 const effort_per_look = 0.003
 
@@ -33,31 +33,26 @@ pub type Stage =
   | splitting     // each of a few equal parts gets the programmed feed
   | raising       // all of it gets a higher feed, short of the programmed one
 
-// What a bracket's numbers count: the target's steps that get its feed, or notches above that feed.
+// What a probe's numbers count: the target's steps that get its feed, or notches above that feed.
 type Measure = first_steps | middle_steps | last_steps | notches
 
-// One search. `next` is the amount to try, and once it's no more than `works`, the search is over.
-data Bracket { target: Piece, measure: Measure, works: Int, next: Int, refused: Int }
+// Looks for the largest change of one kind that does no harm. `next` is the amount to offer, and
+// once it's no more than `passed`, the probe is over.
+data Probe { target: Piece, measure: Measure, passed: Int, next: Int, refused: Int }
 
 // The pieces `near_from..near_until` are those that the change may put out of tolerance, and
 // `changed` is what they become.
-pub data Offer {
-  bracket: Int,
-  change: Piece,
-  near_from: Int,
-  near_until: Int,
-  changed: List<Piece>,
-}
+pub data Offer { probe: Int, change: Piece, near_from: Int, near_until: Int, changed: List<Piece> }
 
-pub type Search {
+pub type Offerer {
   min_seconds: F64 = 0.0,  // what an offer has to save, unless it also saves a row
-  brackets: List<Bracket> = [],
+  probes: List<Probe> = [],
   harmful: Set<List<Piece>> = Set(),  // what any stage has refused, so that it isn't cut again
 }
 
-pub fn Search.new() -> Search { Search {} }
+pub fn Offerer.new() -> Offerer { Offerer {} }
 
-pub fn Search.begin(
+pub fn Offerer.begin(
   edit self,
   job: Job,
   stage: Stage,
@@ -67,12 +62,12 @@ pub fn Search.begin(
 ) {
   calm = if stage is :opening(share) { calm_runs(job, pieces, share) } else { [] }
   @min_seconds = min_seconds
-  @brackets.clear()
+  @probes.clear()
   for index, piece in pieces {
     if not piece.is_slowed(job) { continue }
     programmed = piece.as_programmed(job)
-    @brackets.append(match stage {
-      :opening(_) => calm[index].map(run => Bracket { ..all_or_nothing(run), works: 0 })
+    @probes.append(match stage {
+      :opening(_) => calm[index].map(run => Probe { ..all_or_nothing(run), passed: 0 })
       :restoring => [all_or_nothing(programmed)]
       :trimming => [
         trim(programmed, :first_steps, faster_neighbor(pieces, index, -1)),
@@ -99,8 +94,8 @@ fn calm_runs(job: Job, pieces: [Piece], share: F64) -> List<List<Piece>> {
     // this margin too, since one that's cut short may not show as a stray.
     margin = simulation.lag_seconds(job.machine) / seconds_at_feed(job, piece)
     for span in spans {
-      var from = piece.from + whole(((span.from + margin) * F64(piece.steps())).ceil())
-      var until = piece.from + whole(((span.until - margin) * F64(piece.steps())).floor())
+      var from = piece.from + as_int(((span.from + margin) * F64(piece.steps())).ceil())
+      var until = piece.from + as_int(((span.until - margin) * F64(piece.steps())).floor())
       if span.from < margin and faster_neighbor(pieces, index, -1) is not none { from = piece.from }
       if span.until == 1.0 and faster_neighbor(pieces, index, 1) is not none { until = piece.until }
       if from < until { runs[index].push(Piece { ..raised[index], from, until }) }
@@ -110,14 +105,14 @@ fn calm_runs(job: Job, pieces: [Piece], share: F64) -> List<List<Piece>> {
   runs
 }
 
-fn whole(count: F64) -> Int {
+fn as_int(count: F64) -> Int {
   count.to_int() else panic("steps, feeds and notches are finite")
 }
 
 // The way from a piece's feed back to the programmed one is measured by ratio.
 fn part_way_back(job: Job, piece: Piece, share: F64) -> Piece {
   ratio = F64(job.path[piece.segment].feed) / F64(piece.feed)
-  Piece { ..piece, feed: whole((F64(piece.feed) * ratio.pow(share)).round()) }
+  Piece { ..piece, feed: as_int((F64(piece.feed) * ratio.pow(share)).round()) }
 }
 
 // Returns the feed of the piece on one side, if that's higher and on the same segment.
@@ -136,27 +131,27 @@ fn parts_of(piece: Piece) -> List<Piece> {
   })
 }
 
-fn all_or_nothing(target: Piece) -> Bracket {
+fn all_or_nothing(target: Piece) -> Probe {
   steps = target.steps()
-  Bracket { target, measure: :middle_steps, works: steps - 1, next: steps, refused: steps + 1 }
+  Probe { target, measure: :middle_steps, passed: steps - 1, next: steps, refused: steps + 1 }
 }
 
-fn up_to(limit: Int, measure: Measure, target: Piece) -> Bracket {
-  Bracket { target, measure, works: 0, next: min(1, limit), refused: limit + 1 }
+fn up_to(limit: Int, measure: Measure, target: Piece) -> Probe {
+  Probe { target, measure, passed: 0, next: min(1, limit), refused: limit + 1 }
 }
 
 // Giving all of the steps their programmed feed is left to restoring.
-fn trim(programmed: Piece, measure: Measure, neighbor: Feed?) -> Bracket {
+fn trim(programmed: Piece, measure: Measure, neighbor: Feed?) -> Probe {
   feed = neighbor else programmed.feed
   limit = if feed == programmed.feed { programmed.steps() - 1 } else { programmed.steps() }
   up_to(limit, measure, Piece { ..programmed, feed })
 }
 
-fn raise(piece: Piece, programmed: Feed) -> Bracket {
-  up_to(whole((F64(programmed) / F64(piece.feed)).ln() / notch.ln()), :notches, piece)
+fn raise(piece: Piece, programmed: Feed) -> Probe {
+  up_to(as_int((F64(programmed) / F64(piece.feed)).ln() / notch.ln()), :notches, piece)
 }
 
-fn Bracket.change(self) -> Piece {
+fn Probe.change(self) -> Piece {
   spare = @target.steps() - @next
   match @measure {
     :first_steps => Piece { ..@target, until: @target.until - spare }
@@ -165,46 +160,63 @@ fn Bracket.change(self) -> Piece {
       from = @target.from + spare / 2
       Piece { ..@target, from, until: from + @next }
     }
-    :notches => Piece { ..@target, feed: whole(F64(@target.feed) * notch.pow(F64(@next))) }
+    :notches => Piece { ..@target, feed: as_int(F64(@target.feed) * notch.pow(F64(@next))) }
   }
 }
 
-// Takes the verdict on an offer, and moves its search on.
-pub fn Search.learn(edit self, offer: Offer, is_harmless: Bool) {
-  if not is_harmless { @harmful.add(offer.changed) }
-  edit bracket = @brackets[offer.bracket]
-  if is_harmless { bracket.works = bracket.next } else { bracket.refused = bracket.next }
-  halfway = (bracket.works + bracket.refused) / 2
-  bracket.next = match bracket.measure {
-    // Once a middle works, trimming widens it one side at a time.
-    :middle_steps => if is_harmless { bracket.works } else { halfway }
-    :first_steps | :last_steps | :notches => min(growth * bracket.works, halfway)
+// Moves on from an amount that did no harm, or wasn't worth a cut.
+fn Probe.go_higher(edit self) {
+  @passed = @next
+
+  // Once a middle has passed, trimming widens it one side at a time.
+  if @measure is not :middle_steps { @next = @next_amount() }
+}
+
+fn Probe.go_lower(edit self) {
+  @refused = @next
+  @next = @next_amount()
+}
+
+fn Probe.next_amount(self) -> Int {
+  halfway = (@passed + @refused) / 2
+  match @measure {
+    :middle_steps => halfway
+    :first_steps | :last_steps | :notches => min(growth * @passed, halfway)
   }
+}
+
+// Takes an offer that was cut and did no harm.
+pub fn Offerer.accept(edit self, offer: Offer) { @probes[offer.probe].go_higher() }
+
+// Takes an offer that was cut and got the blame for some harm.
+pub fn Offerer.refuse(edit self, offer: Offer) {
+  @harmful.add(offer.changed)
+  @probes[offer.probe].go_lower()
 }
 
 // Returns the next round in path order, or nothing when the search is over or out of time. No piece
 // is near two of its offers. Of two neighbors, the one that takes longer to cut goes first.
-pub fn Search.propose(edit self, job: Job, pieces: [Piece], edit budget: Budget) -> List<Offer> {
-  budget.spent += effort_per_look * F64(@brackets.size)
+pub fn Offerer.propose(edit self, job: Job, pieces: [Piece], edit budget: Budget) -> List<Offer> {
+  budget.spent += effort_per_look * F64(@probes.size)
   var open = List<(Int, F64)>()
-  for index, bracket in @brackets {
-    if bracket.next > bracket.works {
-      open.push((index, seconds_at_feed(job, pieces[index_at(pieces, bracket.change())])))
+  for index, probe in @probes {
+    if probe.next > probe.passed {
+      open.push((index, seconds_at_feed(job, pieces[index_at(pieces, probe.change())])))
     }
   }
 
   var round = List<Offer>(), is_near = List.filled(pieces.size, false)
   for (index, _) in open.sorted_by(((_, seconds)) => -seconds) {
-    while @brackets[index].next > @brackets[index].works {
+    while @probes[index].next > @probes[index].passed {
       if budget.is_used_up() { return [] }
-      offer = offer_of(job, pieces, index, @brackets[index].change())
+      offer = offer_of(job, pieces, index, @probes[index].change())
       budget.spent += effort_per_look * F64(offer.changed.size)
       if is_near[offer.near_from..offer.near_until].has(true) { break }
       if @harmful.has(offer.changed) {
-        @learn(offer, false)
+        @probes[index].go_lower()
       } else if not offer.is_worthwhile(job, pieces, @min_seconds) {
         // It's too small to be worth a cut, but a larger one may be.
-        @learn(offer, true)
+        @probes[index].go_higher()
       } else {
         for near in offer.near_from..offer.near_until { is_near[near] = true }
         round.push(offer)
@@ -225,7 +237,7 @@ pub fn reach_seconds(job: Job, feed: Feed) -> F64 {
   F64(feed) / 60.0 / job.machine.acceleration + simulation.lag_seconds(job.machine)
 }
 
-fn offer_of(job: Job, pieces: [Piece], bracket: Int, change: Piece) -> Offer {
+fn offer_of(job: Job, pieces: [Piece], probe: Int, change: Piece) -> Offer {
   reach = reach_seconds(job, change.feed)
   first = index_at(pieces, change)
   last = index_at(pieces, Piece { ..change, from: change.until - 1 })
@@ -234,7 +246,7 @@ fn offer_of(job: Job, pieces: [Piece], bracket: Int, change: Piece) -> Offer {
   near_from = furthest_within(job, pieces, first, -1, reach - ahead)
   near_until = furthest_within(job, pieces, last, 1, reach - behind) + 1
   changed = with_raises(job, pieces[near_from..near_until], [change])
-  Offer { bracket, change, near_from, near_until, changed }
+  Offer { probe, change, near_from, near_until, changed }
 }
 
 fn furthest_within(job: Job, pieces: [Piece], start: Int, side: Int, reach: F64) -> Int {

@@ -9,21 +9,25 @@ fn all_at(job: Job, feed: Feed) -> List<Piece> {
   division.undivided(job, job.path).map(piece => Piece { ..piece, feed })
 }
 
-fn Search.next_round(edit self, job: Job, pieces: [Piece]) -> List<Offer> {
+fn Offerer.next_round(edit self, job: Job, pieces: [Piece]) -> List<Offer> {
   var budget = Budget(0.0)
   @propose(job, pieces, edit budget)
 }
 
 // Runs a stage to its end, and returns the pieces once each harmless offer has been taken.
 fn searched(job: Job, start: [Piece], stage: Stage, is_harmless: fn(Piece) -> Bool) -> List<Piece> {
-  var pieces = copy start, search = Search()
-  search.begin(job, stage, 0.002, start, Set())
+  var pieces = copy start, offerer = Offerer()
+  offerer.begin(job, stage, 0.002, start, Set())
   for _ in 0..100 {
-    round = search.next_round(job, pieces)
+    round = offerer.next_round(job, pieces)
     if round.is_empty() { return pieces }
     for offer in round {
-      search.learn(offer, is_harmless(offer.change))
-      if is_harmless(offer.change) { pieces = with_raises(job, pieces, [offer.change]) }
+      if is_harmless(offer.change) {
+        offerer.accept(offer)
+        pieces = with_raises(job, pieces, [offer.change])
+      } else {
+        offerer.refuse(offer)
+      }
     }
   }
 
@@ -50,9 +54,9 @@ test "raising ends within a notch of the highest feed that works" {
 
 test "a failure isn't raised, since it stays at the minimum feed" {
   job = lines_to([1000])
-  var search = Search()
-  search.begin(job, :raising, 0.002, all_at(job, 100), Set.of([0]))
-  expect search.next_round(job, all_at(job, 100)).is_empty()
+  var offerer = Offerer()
+  offerer.begin(job, :raising, 0.002, all_at(job, 100), Set.of([0]))
+  expect offerer.next_round(job, all_at(job, 100)).is_empty()
 }
 
 test "steps that are too short to reach a higher feed aren't offered it" {
@@ -63,9 +67,9 @@ test "steps that are too short to reach a higher feed aren't offered it" {
 
 test "no piece is near two offers of a round, and the longest goes first" {
   job = lines_to([10, 110, 120, 130, 140, 150])
-  var search = Search()
-  search.begin(job, :restoring, 0.002, all_at(job, 600), Set())
-  round = search.next_round(job, all_at(job, 600))
+  var offerer = Offerer()
+  offerer.begin(job, :restoring, 0.002, all_at(job, 600), Set())
+  round = offerer.next_round(job, all_at(job, 600))
   expect round.map(offer => (offer.near_from, offer.change.segment, offer.near_until))
     == [(0, 1, 3), (3, 4, 6)]
 }
@@ -73,18 +77,18 @@ test "no piece is near two offers of a round, and the longest goes first" {
 test "what one stage has refused isn't offered by the next" {
   job = lines_to([20])
   pieces = all_at(job, 600)
-  var search = Search()
-  search.begin(job, :restoring, 0.002, pieces, Set())
-  [offer] = search.next_round(job, pieces) else panic("there's one piece to restore")
-  search.learn(offer, false)
-  search.begin(job, :restoring, 0.002, pieces, Set())
-  expect search.next_round(job, pieces).is_empty()
+  var offerer = Offerer()
+  offerer.begin(job, :restoring, 0.002, pieces, Set())
+  [offer] = offerer.next_round(job, pieces) else panic("there's one piece to restore")
+  offerer.refuse(offer)
+  offerer.begin(job, :restoring, 0.002, pieces, Set())
+  expect offerer.next_round(job, pieces).is_empty()
 }
 
 test "weighing offers counts against the budget, even if none is worth a cut" {
   job = lines_to(List.filled_by(200, i => 8 * (i + 1)))
-  var search = Search(), budget = Budget { spent: 0.0, limit: 10.0 }
-  search.begin(job, :splitting, 0.002, all_at(job, 5999), Set())
-  expect search.propose(job, all_at(job, 5999), edit budget).is_empty()
+  var offerer = Offerer(), budget = Budget { spent: 0.0, limit: 10.0 }
+  offerer.begin(job, :splitting, 0.002, all_at(job, 5999), Set())
+  expect offerer.propose(job, all_at(job, 5999), edit budget).is_empty()
   expect 10.0 <= budget.spent < 10.1
 }

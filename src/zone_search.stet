@@ -3,7 +3,7 @@
 import ./zone_budget { Budget }
 import ./division { Piece, index_at, is_division, rows_of, slows, with_raises }
 import ./job { Job, Segment }
-import ./zone_offers { Offer, Search, Stage }
+import ./zone_offers { Offer, Offerer, Stage }
 import ./segment_search { Attempt, Revision, is_settled }
 import ./simulation
 
@@ -49,7 +49,7 @@ spec fn is_astray(job: Job, layout: Layout, segment: Int) -> Bool {
 
 // In one of the cuts that were really tried, the tool strayed too far on this segment.
 spec fn has_strayed(job: Job, segment: Int) -> Bool {
-  any Layout.new returned tried { is_sound(job, tried) and is_astray(job, tried, segment) }
+  any Layout.cut returned tried { is_sound(job, tried) and is_astray(job, tried, segment) }
 }
 
 // `later` takes no longer than `earlier`, and has no failure on another segment. It only slows one
@@ -68,19 +68,19 @@ spec fn is_refinement(job: Job, later: Layout, earlier: Layout) -> Bool {
 }
 
 // Both of the revision's attempts have a row for each of these pieces, and compared with the
-// attempt for `whole` segments, they cost nothing.
-spec fn is_revision_by(job: Job, pieces: [Piece], revised: Revision, whole: Attempt) -> Bool {
+// `unzoned` attempt, they cost nothing.
+spec fn is_revision_by(job: Job, pieces: [Piece], revised: Revision, unzoned: Attempt) -> Bool {
   is_division(job, pieces)
     and is_cut_of(job, pieces, revised.after)
     and is_cut_of(job, pieces.map(piece => piece.as_programmed(job)), revised.before)
-    and whole.path.size == job.path.size
-    and whole.outcome.errors.size == job.path.size
+    and unzoned.path.size == job.path.size
+    and unzoned.outcome.errors.size == job.path.size
     and every i, piece in pieces {
       (if revised.after.outcome.errors[i] > job.tolerance {
-        whole.outcome.errors[piece.segment] > job.tolerance
+        unzoned.outcome.errors[piece.segment] > job.tolerance
       })
         and if piece.is_slowed(job) {
-          whole.path[piece.segment].feed < job.path[piece.segment].feed
+          unzoned.path[piece.segment].feed < job.path[piece.segment].feed
             or has_strayed(job, piece.segment)
         }
     }
@@ -101,40 +101,40 @@ pub fn revise(job: Job) -> Revision {
     identical(result, segment_search.revise(job))
   }
 
-  whole = segment_search.revise(job)
-  pieces = division.undivided(job, whole.after.path)
-  prove is_revision_by(job, pieces, whole, whole.after)
-  if not pieces.any(piece => piece.steps() > 1 and piece.is_slowed(job)) { return whole }
+  unzoned = segment_search.revise(job)
+  pieces = division.undivided(job, unzoned.after.path)
+  prove is_revision_by(job, pieces, unzoned, unzoned.after)
+  if not pieces.any(piece => piece.steps() > 1 and piece.is_slowed(job)) { return unzoned }
 
-  var budget = Budget(whole.effort)
-  spec unzoned = whole.after
-  best = refine(job, Layout { pieces, attempt: whole.after }, edit budget)
+  var budget = Budget(unzoned.effort)
+  spec start = unzoned.after
+  best = refine(job, Layout { pieces, attempt: unzoned.after }, edit budget)
   prove every i, piece in best.pieces {
     if best.attempt.outcome.errors[i] > job.tolerance {
-      is_astray(job, best, piece.segment) and unzoned.outcome.errors[piece.segment] > job.tolerance
+      is_astray(job, best, piece.segment) and start.outcome.errors[piece.segment] > job.tolerance
     }
   }
 
   prove every piece in best.pieces {
     if piece.is_slowed(job) {
       slows(job, best.pieces, piece.segment)
-        and (unzoned.path[piece.segment].feed < job.path[piece.segment].feed
+        and (start.path[piece.segment].feed < job.path[piece.segment].feed
           or has_strayed(job, piece.segment))
     }
   }
 
   spec chosen = best.pieces
   programmed = best.pieces.map(piece => piece.as_programmed(job))
-  before = Layout(job, programmed, edit budget).attempt
+  before = Layout.cut(job, programmed, edit budget).attempt
   revised = Revision { before, after: best.attempt, effort: budget.spent }
-  prove is_revision_by(job, chosen, revised, unzoned)
+  prove is_revision_by(job, chosen, revised, start)
   revised
 }
 
-fn Layout.new(job: Job, take pieces: List<Piece>, edit budget: Budget) -> Layout {
+fn Layout.cut(job: Job, take pieces: List<Piece>, edit budget: Budget) -> Layout {
   claim result.pieces == old pieces, is_cut_of(job, result.pieces, result.attempt)
 
-  attempt = Attempt(job, rows_of(job, pieces), edit budget.spent)
+  attempt = Attempt.cut(job, rows_of(job, pieces), edit budget.spent)
   Layout { pieces, attempt }
 }
 
@@ -143,16 +143,16 @@ fn refine(job: Job, take start: Layout, edit budget: Budget) -> Layout {
   proved require is_sound(job, start), is_settled(start.attempt, job)
   claim is_refinement(job, result, old start)
 
-  var best = start, search = Search()
+  var best = start, offerer = Offerer()
   for pass in first_passes {
     invariant is_refinement(job, best, old start)
 
-    best = run_pass(job, best, pass, edit search, edit budget)
+    best = run_pass(job, best, pass, edit offerer, edit budget)
   }
 
   loop {
     seconds = best.attempt.outcome.seconds
-    best = run_pass(job, best, last_pass, edit search, edit budget)
+    best = run_pass(job, best, last_pass, edit offerer, edit budget)
     if not (best.attempt.outcome.seconds < seconds) { return best }
   }
 }
@@ -161,7 +161,7 @@ fn run_pass(
   job: Job,
   take start: Layout,
   pass: Pass,
-  edit search: Search,
+  edit offerer: Offerer,
   edit budget: Budget,
 ) -> Layout {
   proved require is_sound(job, start), is_settled(start.attempt, job)
@@ -173,14 +173,14 @@ fn run_pass(
 
     // Finding the openings takes a cut.
     if stage is :opening(_) { budget.spent += best.attempt.outcome.effort }
-    search.begin(job, stage, pass.min_seconds, best.pieces, Set.of(best.attempt.offenders(job)))
-    best = give_back(job, best, edit search, edit budget)
+    offerer.begin(job, stage, pass.min_seconds, best.pieces, Set.of(best.attempt.offenders(job)))
+    best = give_back(job, best, edit offerer, edit budget)
   }
 
   best
 }
 
-fn give_back(job: Job, take start: Layout, edit search: Search, edit budget: Budget) -> Layout {
+fn give_back(job: Job, take start: Layout, edit offerer: Offerer, edit budget: Budget) -> Layout {
   proved require is_sound(job, start), is_settled(start.attempt, job)
   claim is_refinement(job, result, old start)
 
@@ -188,15 +188,15 @@ fn give_back(job: Job, take start: Layout, edit search: Search, edit budget: Bud
   while not budget.is_used_up() {
     invariant is_refinement(job, best, old start)
 
-    round = search.propose(job, best.pieces, edit budget)
+    round = offerer.propose(job, best.pieces, edit budget)
     if round.is_empty() { return best }
 
-    trial = Layout(job, with_offers(job, best.pieces, round), edit budget)
+    trial = Layout.cut(job, with_offers(job, best.pieces, round), edit budget)
     harmed = trial.harm_since(job, best, excused: trial.tipped_since(job, best))
     var harmless = List<Offer>()
     for offer in round {
       if harmed[offer.near_from..offer.near_until].has(true) {
-        search.learn(offer, false)
+        offerer.refuse(offer)
       } else {
         harmless.push(offer)
       }
@@ -207,7 +207,7 @@ fn give_back(job: Job, take start: Layout, edit search: Search, edit budget: Bud
     faster = if harmless.size == round.size {
       trial
     } else {
-      Layout(job, with_offers(job, best.pieces, harmless), edit budget)
+      Layout.cut(job, with_offers(job, best.pieces, harmless), edit budget)
     }
 
     // Any change shifts the instants at which all that follows is sampled. That can tip a distant
@@ -216,10 +216,10 @@ fn give_back(job: Job, take start: Layout, edit search: Search, edit budget: Bud
     new_failures = next.harm_since(job, best, excused: Set())
     if new_failures.has(true) {
       // The other offers come again in the next round.
-      for offer in last_before_each(harmless, new_failures) { search.learn(offer, false) }
+      for offer in last_before_each(harmless, new_failures) { offerer.refuse(offer) }
     } else {
       // If settling cost more than the offers saved, larger ones may yet pay for it.
-      for offer in harmless { search.learn(offer, true) }
+      for offer in harmless { offerer.accept(offer) }
       if next.attempt.outcome.seconds < best.attempt.outcome.seconds { best = next }
     }
   }
@@ -313,7 +313,7 @@ fn settle(job: Job, start: Layout, edit budget: Budget) -> Layout? {
 
     if budget.is_used_up() { return none }
     rows = if is_first_round { sparing_neighbors(job, layout.pieces, path) } else { path }
-    layout = Layout(job, division.with_feeds(job, layout.pieces, rows), edit budget)
+    layout = Layout.cut(job, division.with_feeds(job, layout.pieces, rows), edit budget)
     is_first_round = false
   }
 

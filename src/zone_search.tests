@@ -11,8 +11,8 @@ const corner_job = "goal tolerance=0.02 min_feed=600\n{tight_table}" + """
   """
 
 test "if no segment has two steps, the answer is as without a zone" {
-  whole = segment_search.revise(job_file.parse(corner_job))
-  expect revised(corner_job.replace("goal", each("goal", "goal zone=25.001"))) == whole
+  unzoned = segment_search.revise(job_file.parse(corner_job))
+  expect revised(corner_job.replace("goal", each("goal", "goal zone=25.001"))) == unzoned
 }
 
 test "beside a failure, all but the steps at the corner get their feed back" {
@@ -55,9 +55,9 @@ test "a search that's out of time stops with what it has won" {
     .replace("=50 y=0", "=5000 y=0")
     .replace("=50 y=50", "=5000 y=5000")
     .replace("min_feed=600", "min_feed=3000")
-  whole = revised(text)
+  unzoned = revised(text)
   zoned = revised(text.replace("goal", "goal zone=0.1"))
-  expect 3.8 * whole.effort <= zoned.effort < 4.5 * whole.effort
+  expect 3.8 * unzoned.effort <= zoned.effort < 4.5 * unzoned.effort
   expect zoned.after.outcome.seconds < 1.01 * zoned.before.outcome.seconds
 }
 
