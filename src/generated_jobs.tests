@@ -7,7 +7,8 @@ import ./job_file
 import ./main { run_tool }
 import ./motion
 import ./printed_table { Row, read_table }
-import ./segment_search { Attempt }
+import ./revision { Attempt }
+import ./segment_search
 import ./simulation { Outcome }
 import ./zone_search
 

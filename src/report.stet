@@ -2,7 +2,7 @@
 import unicode
 import ./geometry { Shape }
 import ./job { Job, Segment }
-import ./segment_search { Attempt, Revision }
+import ./revision { Attempt, Revision }
 
 pub fn describe(job: Job, revised: Revision) -> Text {
   claim result.ends_with(verdict(job, revised.after))

@@ -3,7 +3,7 @@
 import ./geometry { point_places, sweep_places }
 import ./job { Segment }
 import ./report
-import ./segment_search { Revision }
+import ./revision { Revision }
 
 // What's printed for the input line at this index.
 spec fn printed_line(lines: [[u8]], index: Int, revised: Revision) -> [u8] {

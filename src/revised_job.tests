@@ -1,7 +1,7 @@
 import vectors { vec2 }
 import ./job { Feed }
 import ./job_file
-import ./segment_search { Attempt }
+import ./revision { Attempt }
 import ./samples { job_head, stopping_table }
 import ./simulation { Outcome }
 import ./zone_search

@@ -1,17 +1,13 @@
 // Finds the new feeds, by slowing the segments that are out of tolerance and cutting again.
-import ./job { Feed, Job, Millimeters, Segment }
+import ./job { Job, Segment }
+import ./revision { Attempt, Revision, is_settled }
 import ./segment_proposals { Proposal, Proposer, Strategy }
 import ./simulation { Outcome }
+import ./slowing { slow_offenders }
 import ./tapers { Spread }
 
 // In a job of up to this many segments, there's time to cut the path again for each one.
 const max_tried_alone = 20
-
-// A path with some choice of feeds, and how it cut.
-pub data Attempt { path: List<Segment>, outcome: Outcome }
-
-// `effort` is that of all the cuts that were tried.
-pub data Revision { before: Attempt, after: Attempt, effort: F64 = 0.0 }
 
 // The path is the job's, apart from feeds that are lower, but not past the minimum.
 spec fn is_only_slower(path: [Segment], job: Job) -> Bool {
@@ -19,13 +15,6 @@ spec fn is_only_slower(path: [Segment], job: Job) -> Bool {
     identical(segment.shape, job.path[i].shape)
       and segment.line_number == job.path[i].line_number
       and min(job.min_feed, job.path[i].feed) <= segment.feed <= job.path[i].feed
-  }
-}
-
-// Whatever is out of tolerance can't be slowed any further.
-pub spec fn is_settled(attempt: Attempt, job: Job) -> Bool {
-  attempt.outcome.errors.size == attempt.path.size and every i, segment in attempt.path {
-    attempt.outcome.errors[i] <= job.tolerance or segment.feed <= job.min_feed
   }
 }
 
@@ -91,49 +80,6 @@ pub fn revise(job: Job) -> Revision {
   Revision { before, after, effort }
 }
 
-pub fn Revision.is_slowed(self, index: Int) -> Bool {
-  @after.path[index].feed < @before.path[index].feed
-}
-
-// Whether any row from this input line is below its programmed feed.
-pub spec fn Revision.slows_line(self, line_number: Int) -> Bool {
-  any i, row in @after.path {
-    row.line_number == line_number and @before.path.get(i) is some(was) and row.feed < was.feed
-  }
-}
-
-// Returns the input line of each segment that has a slowed row.
-pub fn Revision.slowed_lines(self) -> Set<Int> {
-  claim every line_number: Int { result.has(line_number) == @slows_line(line_number) }
-
-  var line_numbers = Set<Int>()
-  for i, row in @after.path {
-    if @is_slowed(i) { line_numbers.add(row.line_number) }
-  }
-
-  line_numbers
-}
-
-pub fn Attempt.cut(job: Job, take path: List<Segment>, edit effort: F64) -> Attempt {
-  outcome = simulation.cut(job.machine, path)
-  effort += outcome.effort
-  Attempt { path, outcome }
-}
-
-// Returns the indexes of the segments that are out of tolerance, in order.
-pub fn Attempt.offenders(self, job: Job) -> List<Int> {
-  claim every i: Int {
-    result.has(i) == (0 <= i < @outcome.errors.size and @outcome.errors[i] > job.tolerance)
-  }
-
-  var indexes = List<Int>()
-  for i, error in @outcome.errors {
-    if error > job.tolerance { indexes.push(i) }
-  }
-
-  indexes
-}
-
 // Slowing one segment changes how its neighbors are cut, so each round cuts the whole path again.
 fn settle(job: Job, start: Attempt, edit effort: F64) -> Attempt {
   proved require is_only_slower(start.path, job), start.outcome.errors.size == start.path.size
@@ -186,48 +132,6 @@ fn harmless_tapers(
 
 spec fn is_slowed_or_astray(attempt: Attempt, job: Job, index: Int) -> Bool {
   attempt.path[index].feed < job.path[index].feed or attempt.outcome.errors[index] > job.tolerance
-}
-
-// Returns none if there's nothing left to slow.
-pub fn slow_offenders(job: Job, attempt: Attempt) -> List<Segment>? {
-  require attempt.outcome.errors.size == attempt.path.size
-  claim (result is none) == is_settled(attempt, job)
-  claim if result is some(slowed) {
-    slowed.size == attempt.path.size and every i, segment in slowed {
-      if attempt.outcome.errors[i] <= job.tolerance { segment.feed == attempt.path[i].feed }
-    }
-  }
-
-  claim if result is some(slowed) {
-    every i, segment in attempt.path {
-      min(job.min_feed, segment.feed) <= slowed[i].feed <= segment.feed
-    }
-  }
-
-  // Feeds are positive whole numbers, so the rounds can't go on forever.
-  claim if result is some(slowed) {
-    slowed.sum(segment => segment.feed) < attempt.path.sum(segment => segment.feed)
-  }
-
-  var path = attempt.path, has_slowed = false
-  for i, error in attempt.outcome.errors {
-    if error > job.tolerance and path[i].feed > job.min_feed {
-      path[i].feed = lower_feed(job, path[i].feed, error)
-      has_slowed = true
-    }
-  }
-
-  if has_slowed { path } else { none }
-}
-
-// An error seldom falls faster than the square of the speed, so this step seldom goes too far. It's
-// at least a tenth, to be quick about an error that slowing doesn't help.
-fn lower_feed(job: Job, feed: Feed, error: Millimeters) -> Feed {
-  require feed > job.min_feed
-  claim job.min_feed <= result < feed
-
-  share = (F64(job.tolerance.units) / F64(error.units)).sqrt().clamp(0.5, 0.9)
-  (F64(feed) * share).to_int_clamped(job.min_feed, feed - 1)
 }
 
 // Wins back feed that settling took needlessly. A round is kept only if, once it's settled in turn,

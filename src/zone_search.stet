@@ -1,11 +1,13 @@
 // Slows only the parts of segments that need it. It starts from the feeds for whole segments, and
 // keeps a change only if that saves time and adds no failure, so zones never cost anything.
-import ./zone_budget { Budget }
 import ./division { Piece, index_at, is_division, rows_of, slows, with_raises }
 import ./job { Job, Segment }
-import ./zone_offers { Offer, Offerer, Stage }
-import ./segment_search { Attempt, Revision, is_settled }
+import ./revision { Attempt, Revision, is_settled }
+import ./segment_search
 import ./simulation
+import ./slowing { slow_offenders }
+import ./zone_budget { Budget }
+import ./zone_offers { Offer, Offerer, Stage }
 
 // A division of the path, and how it cut. The attempt has a row for each piece.
 data Layout { pieces: List<Piece>, attempt: Attempt }
@@ -301,7 +303,7 @@ fn settle(job: Job, start: Layout, edit budget: Budget) -> Layout? {
   }
 
   var layout = start, is_first_round = true
-  while segment_search.slow_offenders(job, layout.attempt) is some(path) {
+  while slow_offenders(job, layout.attempt) is some(path) {
     invariant is_sound(job, layout)
     invariant every segment: Int {
       if slows(job, layout.pieces, segment) or is_astray(job, layout, segment) {
