@@ -9,8 +9,8 @@ fn proposer_for(ends: [F64], strategy: Strategy = :bisecting) -> Proposer {
 
 test "the longer of two neighbors goes first, and failures and specks are left out" {
   proposer = proposer_for([10.0, 110.0, 120.0, 130.0, 140.0, 140.1, 140.2, 140.3])
-  expect proposer.propose(Set()).map(proposal => proposal.index) == [1, 4]
-  expect proposer.propose(Set.of([1])).map(proposal => proposal.index) == [0, 3]
+  expect proposer.propose(Set()).map(raise => raise.index) == [1, 4]
+  expect proposer.propose(Set.of([1])).map(raise => raise.index) == [0, 3]
 }
 
 test "retrying proposes each programmed feed once, far apart, and to a failure however short" {
@@ -18,7 +18,7 @@ test "retrying proposes each programmed feed once, far apart, and to a failure h
   var rounds = List<List<(Int, Int)>>()
   for _ in 0..4 {
     round = proposer.propose(Set.of([4]))
-    rounds.push(round.map(proposal => (proposal.index, proposal.feed)))
+    rounds.push(round.map(raise => (raise.index, raise.feed)))
     _ = proposer.learn(round, [4])
   }
 
@@ -30,27 +30,28 @@ test "the search ends within 5% of the highest feed that works" {
   var proposer = proposer_for([500.0]), best = 1000
   for _ in 0..8 {
     round = proposer.propose(Set())
-    harmed = round.filter(proposal => proposal.feed > limit).map(proposal => proposal.index)
-    for proposal in proposer.learn(round, harmed) { best = proposal.feed }
+    harmed = round.filter(raise => raise.feed > limit).map(raise => raise.index)
+    for raise in proposer.learn(round, harmed) { best = raise.feed }
   }
 
   expect proposer.propose(Set()).is_empty()
   expect limit * 95 / 100 <= best <= limit
 }
 
-test "a proposal's gain is the time that the segment would save at its feed" {
+test "a raise's gain is the time that the segment would save at its feed" {
   // 100 mm takes 6 s at 1000 mm/min, and 1 s at 6000.
-  round = proposer_for([100.0]).propose(Set())
-  expect round.map(proposal => (proposal.feed, proposal.seconds_saved.round_to(9))) == [(6000, 5.0)]
+  proposer = proposer_for([100.0])
+  expect proposer.propose(Set()) == [Raise { index: 0, feed: 6000 }]
+  expect proposer.brackets[0].seconds_saved().round_to(9) == 5.0
 }
 
-test "harm is blamed on the nearest proposal alone" {
+test "harm is blamed on the nearest raise alone" {
   var proposer = proposer_for([10.0, 20.0, 30.0, 40.0, 50.0, 60.0, 70.0])
   round = proposer.propose(Set())
-  expect round.map(proposal => proposal.index) == [0, 3, 6]
+  expect round.map(raise => raise.index) == [0, 3, 6]
 
   (harmed, harmless) = each((1, [3, 6]), (2, [0, 6]), (4, [0, 6]), (5, [0, 3]))
-  expect proposer.learn(round, [harmed]).map(proposal => proposal.index) == harmless
+  expect proposer.learn(round, [harmed]).map(raise => raise.index) == harmless
 }
 
 // A real error can rise and fall with the feed, so these verdicts follow no pattern.
@@ -63,7 +64,7 @@ test "the search ends whatever the trials say" (
   var proposer = Proposer(strategy, programmed, [Segment { ..programmed[0], feed: slowed }])
   for is_harmed in verdicts {
     round = proposer.propose(Set())
-    _ = proposer.learn(round, round.filter(_ => is_harmed).map(proposal => proposal.index))
+    _ = proposer.learn(round, round.filter(_ => is_harmed).map(raise => raise.index))
   }
 
   expect proposer.propose(Set()).is_empty()

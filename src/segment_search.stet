@@ -1,7 +1,8 @@
 // Finds the new feeds, by slowing the segments that are out of tolerance and cutting again.
 import ./job { Job, Segment }
 import ./revision { Attempt, Revision, is_settled }
-import ./segment_proposals { Proposal, Proposer, Strategy }
+import ./segment_proposals { Proposer, Strategy }
+import ./segment_trials { Raise, harmed_segments, has_strayed, is_only_slower, with_raises }
 import ./simulation { Outcome }
 import ./slowing { slow_offenders }
 import ./tapers { Spread }
@@ -9,32 +10,10 @@ import ./tapers { Spread }
 // In a job of up to this many segments, there's time to cut the path again for each one.
 const max_tried_alone = 20
 
-// The path is the job's, apart from feeds that are lower, but not past the minimum.
-spec fn is_only_slower(path: [Segment], job: Job) -> Bool {
-  path.size == job.path.size and every i, segment in path {
-    identical(segment.shape, job.path[i].shape)
-      and segment.line_number == job.path[i].line_number
-      and min(job.min_feed, job.path[i].feed) <= segment.feed <= job.path[i].feed
-  }
-}
-
 // `later` takes no longer than `earlier`, and whatever was within tolerance still is.
 spec fn is_no_worse(later: Outcome, earlier: Outcome, job: Job) -> Bool {
   not (later.seconds > earlier.seconds) and every i, error in later.errors {
     if error > job.tolerance { earlier.errors.get(i) is some(was) and was > job.tolerance }
-  }
-}
-
-// In one of the cuts that were really tried, the tool strayed too far on this segment while it
-// still had its programmed feed.
-spec fn has_strayed(job: Job, index: Int) -> Bool {
-  any simulation.cut(machine, tried) returned outcome {
-    identical(machine, job.machine)
-      and is_only_slower(tried, job)
-      and 0 <= index < tried.size
-      and outcome.errors.size == tried.size
-      and tried[index].feed == job.path[index].feed
-      and outcome.errors[index] > job.tolerance
   }
 }
 
@@ -98,40 +77,44 @@ fn settle(job: Job, start: Attempt, edit effort: F64) -> Attempt {
   while slow_offenders(job, attempt) is some(slowed) {
     invariant is_only_slower(attempt.path, job), attempt.outcome.errors.size == attempt.path.size
 
-    proposals =
-      harmless_tapers(job, slowed, Set.of(attempt.offenders(job)), edit spread, edit effort)
-    attempt = Attempt.cut(job, with_proposals(job, slowed, proposals), edit effort)
+    raises = harmless_tapers(job, slowed, attempt, edit spread, edit effort)
+    attempt = Attempt.cut(job, with_raises(job, slowed, raises), edit effort)
   }
 
   attempt
 }
 
-// Cuts the path with the proposed tapers, if any, and returns the feeds of those that did
-// no harm. A segment that was out of tolerance may stay so, unless it got a higher feed.
+// Cuts the `slowed` path with any tapers that are proposed for it, and returns the raises of those
+// that did no harm. `earlier` is the attempt that was just slowed.
 fn harmless_tapers(
   job: Job,
-  path: [Segment],
-  offenders: Set<Int>,
+  slowed: [Segment],
+  earlier: Attempt,
   edit spread: Spread,
   edit effort: F64,
-) -> List<Proposal> {
-  round = spread.propose(job, path, offenders)
+) -> List<Raise> {
+  round = spread.propose(job, slowed, Set.of(earlier.offenders(job)))
   if round.is_empty() { return [] }
 
-  tapered = with_proposals(job, path, round.flat_map(taper => taper.proposals))
+  tapered = with_raises(job, slowed, round.flat_map(taper => taper.raises))
   trial = Attempt.cut(job, tapered, edit effort)
-  var harmed = List.filled(path.size, false)
-  for i in trial.offenders(job) {
-    harmed[i] = not offenders.has(i) or trial.path[i].feed > path[i].feed
-  }
+  var is_harmed = List.filled(slowed.size, false)
+  for index in harmed_segments(job, trial, slowed, earlier.outcome) { is_harmed[index] = true }
 
   round
-    .filter(taper => not harmed[taper.near_from..taper.near_until].has(true))
-    .flat_map(taper => taper.proposals)
+    .filter(taper => not is_harmed[taper.near_from..taper.near_until].has(true))
+    .flat_map(taper => taper.raises)
 }
 
 spec fn is_slowed_or_astray(attempt: Attempt, job: Job, index: Int) -> Bool {
   attempt.path[index].feed < job.path[index].feed or attempt.outcome.errors[index] > job.tolerance
+}
+
+// Whether an attempt is worth keeping, since it saves time and does no harm. It's compared with the
+// best so far and not with the first, so a failure that has been cured can't come back.
+fn is_better(job: Job, trial: Attempt, best: Attempt) -> Bool {
+  trial.outcome.seconds < best.outcome.seconds
+    and harmed_segments(job, trial, best.path, best.outcome).is_empty()
 }
 
 // Wins back feed that settling took needlessly. A round is kept only if, once it's settled in turn,
@@ -151,24 +134,16 @@ fn give_back(job: Job, settled: Attempt, strategy: Strategy, edit effort: F64) -
 
   var proposer = Proposer(strategy, job.path, settled.path), best = settled
   loop {
-    failures = Set.of(best.offenders(job))
-    round = proposer.propose(failures)
+    round = proposer.propose(Set.of(best.offenders(job)))
     if round.is_empty() { return best }
 
-    // A failure may stay one, unless it's to get its feed back.
-    excused = failures.difference(Set.of(round.map(proposal => proposal.index)))
-    trial = Attempt.cut(job, with_proposals(job, best.path, round), edit effort)
-    harmless = proposer.learn(round, trial.offenders(job).filter(i => not excused.has(i)))
+    trial = Attempt.cut(job, with_raises(job, best.path, round), edit effort)
+    harmless = proposer.learn(round, harmed_segments(job, trial, best.path, best.outcome))
     if harmless.is_empty() { continue }
 
-    faster = Attempt.cut(job, with_proposals(job, best.path, harmless), edit effort)
+    faster = Attempt.cut(job, with_raises(job, best.path, harmless), edit effort)
     next = settle(job, faster, edit effort)
-    if next.outcome.seconds < best.outcome.seconds
-        and next.offenders(job).all(i => best.outcome.errors[i] > job.tolerance) {
-      // An earlier round may have cured a failure, and this one mustn't bring it back.
-      prove is_no_worse(next.outcome, best.outcome, job)
-      best = next
-    }
+    if is_better(job, next, best) { best = next }
   }
 }
 
@@ -214,9 +189,7 @@ fn restore_one_by_one(job: Job, settled: Attempt, edit effort: F64) -> Attempt {
 
       if best.path[i].feed == programmed.feed { continue }
       trial = Attempt.cut(job, best.path[..i] + [programmed] + best.path[i + 1..], edit effort)
-      if trial.outcome.seconds < best.outcome.seconds
-          and trial.offenders(job)
-            .all(other => other != i and best.outcome.errors[other] > job.tolerance) {
+      if is_better(job, trial, best) {
         best = trial
         has_won = true
       }
@@ -224,18 +197,4 @@ fn restore_one_by_one(job: Job, settled: Attempt, edit effort: F64) -> Attempt {
 
     if not has_won { return best }
   }
-}
-
-// Whatever is proposed, a feed only moves back toward the programmed one.
-fn with_proposals(job: Job, path: [Segment], proposals: [Proposal]) -> List<Segment> {
-  claim if is_only_slower(path, job) { is_only_slower(result, job) }
-  claim result.size == path.size and every i, segment in result { segment.feed >= path[i].feed }
-
-  var faster = copy path
-  for proposal in proposals {
-    edit segment = faster[proposal.index]
-    segment.feed = proposal.feed.clamp(segment.feed, job.path[proposal.index].feed)
-  }
-
-  faster
 }

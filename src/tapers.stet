@@ -3,13 +3,13 @@
 // feed across the lines that slowing has spread over, which makes the change of speed gentle. It
 // decides nothing, since the segment search tries each taper.
 import ./job { Job, Segment }
-import ./segment_proposals { Proposal }
+import ./segment_trials { Raise }
 
 // Slowing that has spread over fewer segments than this is left to stop by itself.
 const min_spread = 4
 
-// The proposals may put the segments `near_from..near_until` out of tolerance.
-pub data Taper { proposals: List<Proposal>, near_from: Int, near_until: Int }
+// The raises may put the segments `near_from..near_until` out of tolerance.
+pub data Taper { raises: List<Raise>, near_from: Int, near_until: Int }
 
 // Follows one course of slowing. Its sources are the segments that were slowed or astray at first.
 pub type Spread { is_source: List<Bool>, rounds: Int = 0, next_look: Int = 0 }
@@ -40,10 +40,10 @@ pub fn Spread.propose(edit self, job: Job, path: [Segment], offenders: Set<Int>)
       count = (until - from) * 9 / 10
       for (fast, slow) in [(from - 1, from + count), (until, until - 1 - count)] {
         if not (0 <= fast < path.size) or is_slowed(job, path, fast) { continue }
-        proposals = steady_change(path, min(fast, slow), max(fast, slow))
-        if proposals.any(one => offenders.has(one.index) and path[one.index].feed > job.min_feed) {
+        raises = steady_change(path, min(fast, slow), max(fast, slow))
+        if raises.any(one => offenders.has(one.index) and path[one.index].feed > job.min_feed) {
           near_from = max(from - 1, 0)
-          tapers.push(Taper { proposals, near_from, near_until: min(until + 1, path.size) })
+          tapers.push(Taper { raises, near_from, near_until: min(until + 1, path.size) })
         }
       }
     }
@@ -56,17 +56,17 @@ pub fn Spread.propose(edit self, job: Job, path: [Segment], offenders: Set<Int>)
 
 // Returns feeds for the segments between these two, that lead from the feed of one to that of the
 // other at a steady acceleration.
-fn steady_change(path: [Segment], first: Int, last: Int) -> List<Proposal> {
+fn steady_change(path: [Segment], first: Int, last: Int) -> List<Raise> {
   (entry, exit) = (F64(path[first].feed).powi(2), F64(path[last].feed).powi(2))
   length = path[first + 1..last].sum(segment => segment.shape.length())
-  var proposals = List<Proposal>(), done = 0.0
+  var raises = List<Raise>(), done = 0.0
   for index in first + 1..last {
     own = path[index].shape.length()
     squared = entry + (exit - entry) * (done + own / 2.0) / length
     feed = squared.sqrt().to_int() else panic("it's between two feeds")
-    proposals.push(Proposal { index, feed })
+    raises.push(Raise { index, feed })
     done += own
   }
 
-  proposals
+  raises
 }

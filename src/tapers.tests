@@ -10,9 +10,8 @@ fn slowed_to(feeds: [Feed]) -> (Job, List<Segment>) {
 fn offered(feeds: [Feed], source: Int, offender: Int) -> List<(Int, Int)> {
   (job, path) = slowed_to(feeds)
   var spread = Spread(job, job.path, [source])
-  spread.propose(job, path, Set.of([offender])).flat_map(taper => {
-    taper.proposals.map(proposal => (proposal.index, proposal.feed))
-  })
+  spread.propose(job, path, Set.of([offender]))
+    .flat_map(taper => { taper.raises.map(raise => (raise.index, raise.feed)) })
 }
 
 test "a taper leads from the slow end to the fast one, whichever way the slowing has spread" {
