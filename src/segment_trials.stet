@@ -15,6 +15,13 @@ pub spec fn is_only_slower(path: [Segment], job: Job) -> Bool {
   }
 }
 
+// The attempt is a true cut of such a path.
+pub spec fn is_sound(attempt: Attempt, job: Job) -> Bool {
+  is_only_slower(attempt.path, job)
+    and attempt.outcome.errors.size == attempt.path.size
+    and identical(attempt.outcome, simulation.cut(job.machine, attempt.path))
+}
+
 // In one of the cuts that were really tried, the tool strayed too far on this segment while it
 // still had its programmed feed.
 pub spec fn has_strayed(job: Job, index: Int) -> Bool {
@@ -46,7 +53,18 @@ pub fn with_raises(job: Job, path: [Segment], raises: [Raise]) -> List<Segment> 
 // that this harmed, which are those out of tolerance. But one that was out of tolerance `earlier`
 // may stay so, unless it got a higher feed.
 pub fn harmed_segments(job: Job, trial: Attempt, slower: [Segment], earlier: Outcome) -> List<Int> {
-  trial.offenders(job).filter(index => {
-    earlier.errors[index] <= job.tolerance or trial.path[index].feed > slower[index].feed
-  })
+  proved require trial.outcome.errors.size == trial.path.size == slower.size == earlier.errors.size
+  claim result.is_empty() == every i, error in trial.outcome.errors {
+    error <= job.tolerance
+      or (earlier.errors[i] > job.tolerance and trial.path[i].feed <= slower[i].feed)
+  }
+
+  var harmed = List<Int>()
+  for index, error in trial.outcome.errors {
+    if error <= job.tolerance { continue }
+    is_raised = trial.path[index].feed > slower[index].feed
+    if earlier.errors[index] <= job.tolerance or is_raised { harmed.push(index) }
+  }
+
+  harmed
 }

@@ -14,7 +14,9 @@ pub fn slow_offenders(job: Job, attempt: Attempt) -> List<Segment>? {
 
   claim if result is some(slowed) {
     every i, segment in attempt.path {
-      min(job.min_feed, segment.feed) <= slowed[i].feed <= segment.feed
+      identical(slowed[i].shape, segment.shape)
+        and slowed[i].line_number == segment.line_number
+        and min(job.min_feed, segment.feed) <= slowed[i].feed <= segment.feed
     }
   }
 
