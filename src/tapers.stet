@@ -11,6 +11,9 @@ const min_spread = 4
 // The raises may put the segments `near_from..near_until` out of tolerance.
 pub data Taper { raises: List<Raise>, near_from: Int, near_until: Int }
 
+// The segments `from..until`, all of which the slowing has spread over.
+data Run { from: Int, until: Int }
+
 // Follows one course of slowing. Its sources are the segments that were slowed or astray at first.
 pub type Spread { is_source: List<Bool>, rounds: Int = 0, next_look: Int = 0 }
 
@@ -25,33 +28,72 @@ fn is_slowed(job: Job, path: [Segment], index: Int) -> Bool {
 }
 
 // Takes the path after a round of slowing, and the segments that were out of tolerance before it.
-// A taper that's too short is offered again once the slowing has spread further. That's done ever
-// more seldom, so that it costs few cuts if none helps, and can't keep the slowing from ending.
 pub fn Spread.propose(edit self, job: Job, path: [Segment], offenders: Set<Int>) -> List<Taper> {
+  if not @count_round() { return [] }
+  @long_runs(job, path)
+    .flat_map(run => run.tapers(job, path))
+    .filter(taper => taper.is_needed(job, path, offenders))
+}
+
+// Returns whether to look for tapers in this round. One that was too short is proposed again once
+// the slowing has spread further. That's done ever more seldom, so that it costs few cuts if none
+// helps, and can't keep the slowing from ending.
+fn Spread.count_round(edit self) -> Bool {
   @rounds += 1
-  if @rounds < @next_look { return [] }
+  if @rounds < @next_look { return false }
   @next_look = @rounds + 1 + @rounds / 8
+  true
+}
 
-  var tapers = List<Taper>(), from = 0
-  for until in 0..=path.size {
-    if until < path.size and is_slowed(job, path, until) and not @is_source[until] { continue }
-    if until - from >= min_spread {
-      // The tenth that's nearest the source stays as it is, in case it has to be that slow.
-      count = (until - from) * 9 / 10
-      for (fast, slow) in [(from - 1, from + count), (until, until - 1 - count)] {
-        if not (0 <= fast < path.size) or is_slowed(job, path, fast) { continue }
-        raises = steady_change(path, min(fast, slow), max(fast, slow))
-        if raises.any(one => offenders.has(one.index) and path[one.index].feed > job.min_feed) {
-          near_from = max(from - 1, 0)
-          tapers.push(Taper { raises, near_from, near_until: min(until + 1, path.size) })
-        }
-      }
+fn Spread.covers(self, job: Job, path: [Segment], index: Int) -> Bool {
+  is_slowed(job, path, index) and not @is_source[index]
+}
+
+fn Spread.long_runs(self, job: Job, path: [Segment]) -> List<Run> {
+  var runs = List<Run>()
+  for index in 0..path.size {
+    if not @covers(job, path, index) { continue }
+    if edit runs.last() is some(run) and run.until == index {
+      run.until += 1
+    } else {
+      runs.push(Run { from: index, until: index + 1 })
     }
+  }
 
-    from = until + 1
+  runs.filter(run => run.size() >= min_spread)
+}
+
+fn Run.size(self) -> Int { @until - @from }
+
+// Returns a taper for each end at which the run meets a segment that has its programmed feed. The
+// tenth at the other end stays as it is, in case it has to be that slow.
+fn Run.tapers(self, job: Job, path: [Segment]) -> List<Taper> {
+  (before, after) = (@from - 1, @until)
+  count = @size() * 9 / 10
+  var tapers = List<Taper>()
+  if before >= 0 and not is_slowed(job, path, before) {
+    tapers.push(@taper_between(path, before, before + count + 1))
+  }
+
+  if after < path.size and not is_slowed(job, path, after) {
+    tapers.push(@taper_between(path, after - count - 1, after))
   }
 
   tapers
+}
+
+// A taper answers for the whole run, and for the segment on either side of it.
+fn Run.taper_between(self, path: [Segment], first: Int, last: Int) -> Taper {
+  Taper {
+    raises: steady_change(path, first, last),
+    near_from: max(@from - 1, 0),
+    near_until: min(@until + 1, path.size),
+  }
+}
+
+// Whether it takes in a segment that has just strayed, and could be slowed further.
+fn Taper.is_needed(self, job: Job, path: [Segment], offenders: Set<Int>) -> Bool {
+  @raises.any(raise => offenders.has(raise.index) and path[raise.index].feed > job.min_feed)
 }
 
 // Returns feeds for the segments between these two, that lead from the feed of one to that of the
