@@ -69,7 +69,7 @@ fn shape_name(shape: Shape) -> Text {
   }
 }
 
-// An arc may end a hair below zero, which shouldn't print as -0.000.
+// An arc may end a hair below zero, which shouldn't print as -0.000, here or in the revised job.
 pub fn coordinate(value: F64) -> Text {
   if value.abs() < 0.0005 { "0.000" } else { value.to_fixed(3) }
 }

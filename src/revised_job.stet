@@ -92,9 +92,11 @@ fn row_text(row: Segment) -> Text {
   }
 }
 
-// It looks like one of the table's coordinates, unless it has more to say in these places.
+// Rounds to this many decimals, and leaves out any trailing zeros after the third.
 fn number(value: F64, places: Int = point_places) -> Text {
   text = value.to_fixed(places).without_trailing_zeros()
   if text.cut('.').1 is some(decimals) and decimals.size > 3 { return text }
+
+  // This pads to three decimals, and drops the sign of a zero, which would print as -0.000.
   report.coordinate(value)
 }

@@ -57,7 +57,7 @@ pub data Span { from: F64, until: F64 }
 // Returns, for each segment, the parts that are well clear of any stray beyond the tolerance.
 pub fn calm_spans(machine: Machine, path: [Segment], tolerance: Millimeters) -> List<List<Span>> {
   moves = motion.plan(machine, path)
-  limit = (F64(tolerance.units) + 0.5) / 10_000.0
+  limit = least_stray_beyond(tolerance)
   margin = calm_margin * response_seconds(machine)
   var spans = moves.map(_ => List<Span>()), current = 0, calm_from = 0.0
   _ = run(machine, moves, (time, stray) => {
@@ -77,6 +77,10 @@ pub fn calm_spans(machine: Machine, path: [Segment], tolerance: Millimeters) -> 
 
   spans
 }
+
+// `cut` rounds an error half up to units of 0.0001 mm before it's judged. So a stray, in mm, is
+// only out of tolerance once it's half a unit over.
+fn least_stray_beyond(tolerance: Millimeters) -> F64 { (F64(tolerance.units) + 0.5) / 10_000.0 }
 
 // Returns each move's error. After every cycle, `watch` gets the time and how far off the tool is.
 fn run(machine: Machine, moves: [Move], watch: fn(F64, F64)) -> List<F64> {
