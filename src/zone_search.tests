@@ -105,7 +105,7 @@ fn expect_no_needless_slowing(job: Job) {
       restored = simulation.cut(job.machine, division.rows_of(job, tried))
       var does_harm = false
       for i, error in restored.errors {
-        was_failure = after.outcome.errors[index_at(pieces, tried[i])] > job.tolerance
+        was_failure = after.outcome.errors[division.index_at(pieces, tried[i])] > job.tolerance
         is_excused = was_failure and tried[i].feed == job.min_feed
         if error > job.tolerance and not is_excused { does_harm = true }
       }
