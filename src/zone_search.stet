@@ -1,16 +1,14 @@
-// Slows only the parts of segments that need it. It starts from the feeds for whole segments, and
-// keeps a change only if that saves time and adds no failure, so zones never cost anything.
-import ./division { Piece, is_division, slows, with_raises }
+// The second of the two searches, which slows only the parts of segments that need it. It starts
+// from the feeds for whole segments, and keeps a change only if that saves time and adds no
+// failure, so zones never cost anything.
+import ./division { Piece, is_division, slows }
 import ./job { Job }
 import ./revision { Attempt, Revision, is_settled }
 import ./segment_search
-import ./slowing { slow_offenders }
-import ./tipping
 import ./zone_budget { Budget }
-import ./zone_layout {
-  Harm, Layout, has_strayed, is_astray, is_cut_of, is_sound, slows_only_strays,
-}
-import ./zone_offers { Offer, Offerer, Stage }
+import ./zone_layout { Layout, has_strayed, is_astray, is_cut_of, is_sound }
+import ./zone_offers { Offerer, Stage }
+import ./zone_rounds { is_refinement, judge_round }
 
 // The stages of one pass, and what an offer has to save in it, in seconds.
 data Pass { stages: List<Stage>, min_seconds: F64 }
@@ -26,21 +24,6 @@ const first_passes: List<Pass> = [
 ]
 
 const last_pass = Pass { stages: [:restoring, :trimming, :splitting, :raising], min_seconds: 0.002 }
-
-// `later` takes no longer than `earlier`, and has no failure on another segment. It only slows one
-// on which the tool has strayed.
-spec fn is_refinement(job: Job, later: Layout, earlier: Layout) -> Bool {
-  is_sound(job, later)
-    and is_settled(later.attempt, job)
-    and (identical(later, earlier)
-      or later.attempt.outcome.seconds < earlier.attempt.outcome.seconds)
-    and every segment: Int {
-      (if is_astray(job, later, segment) { is_astray(job, earlier, segment) })
-        and if slows(job, later.pieces, segment) {
-          slows(job, earlier.pieces, segment) or has_strayed(job, segment)
-        }
-    }
-}
 
 // Both of the revision's attempts have a row for each of these pieces, and compared with the
 // `unzoned` attempt, they cost nothing.
@@ -142,13 +125,14 @@ fn run_pass(
     // Finding the openings takes a cut.
     if stage is :opening(_) { budget.spent += best.attempt.outcome.effort }
     offerer.begin(job, stage, pass.min_seconds, best.pieces, Set.of(best.attempt.offenders(job)))
-    best = give_back(job, best, edit offerer, edit budget)
+    best = run_stage(job, best, edit offerer, edit budget)
   }
 
   best
 }
 
-fn give_back(job: Job, take start: Layout, edit offerer: Offerer, edit budget: Budget) -> Layout {
+// Runs the stage that the offerer has begun, until it's out of offers or of time.
+fn run_stage(job: Job, take start: Layout, edit offerer: Offerer, edit budget: Budget) -> Layout {
   proved require is_sound(job, start), is_settled(start.attempt, job)
   claim is_refinement(job, result, old start)
 
@@ -159,79 +143,11 @@ fn give_back(job: Job, take start: Layout, edit offerer: Offerer, edit budget: B
     round = offerer.propose(job, best.pieces, edit budget)
     if round.is_empty() { return best }
 
-    trial = Layout.cut(job, with_offers(job, best.pieces, round), edit budget)
-    harms = trial.harm_since(job, best).filter(harm => not tipping.explains(job, harm, best))
-    harmed = marks(harms, best.pieces)
-    var harmless = List<Offer>()
-    for offer in round {
-      if harmed[offer.near_from..offer.near_until].has(true) {
-        offerer.refuse(offer)
-      } else {
-        harmless.push(offer)
-      }
-    }
-
-    if harmless.is_empty() { continue }
-
-    faster = if harmless.size == round.size {
-      trial
-    } else {
-      Layout.cut(job, with_offers(job, best.pieces, harmless), edit budget)
-    }
-
-    next = settle(job, tipping.mend(job, faster, edit budget), edit budget) else break
-    new_failures = marks(next.harm_since(job, best), best.pieces)
-    if new_failures.has(true) {
-      // The other offers come again in the next round.
-      for offer in last_before_each(harmless, new_failures) { offerer.refuse(offer) }
-    } else {
-      // If settling cost more than the offers saved, larger ones may yet pay for it.
-      for offer in harmless { offerer.accept(offer) }
-      if next.attempt.outcome.seconds < best.attempt.outcome.seconds { best = next }
-    }
+    verdict = judge_round(job, best, round, edit budget)
+    for offer in verdict.refused { offerer.refuse(offer) }
+    for offer in verdict.accepted { offerer.accept(offer) }
+    if take verdict.better is some(better) { best = better }
   }
 
   best
-}
-
-fn with_offers(job: Job, pieces: [Piece], round: [Offer]) -> List<Piece> {
-  with_raises(job, pieces, round.map(offer => offer.change))
-}
-
-// Returns, for each of the earlier pieces, whether a harmed one begins in it.
-fn marks(harms: [Harm], earlier: [Piece]) -> List<Bool> {
-  var is_harmed = List.filled(earlier.size, false)
-  for harm in harms { is_harmed[harm.origin] = true }
-  is_harmed
-}
-
-// Returns the offers to blame for harm that may be near none of them.
-fn last_before_each(round: [Offer], harmed: [Bool]) -> List<Offer> {
-  var blamed = List<Offer>()
-  for index, offer in round {
-    from = if index == 0 { 0 } else { offer.near_from }
-    until = round.get(index + 1)?.near_from else harmed.size
-    if harmed[from..until].has(true) { blamed.push(offer) }
-  }
-
-  blamed
-}
-
-// Neighbors that come to the same feed are one piece, which is measured afresh. Returns none if
-// the budget runs out first.
-fn settle(job: Job, take start: Layout, edit budget: Budget) -> Layout? {
-  proved require is_sound(job, start)
-  claim if result is some(settled) {
-    slows_only_strays(job, settled, old start) and is_settled(settled.attempt, job)
-  }
-
-  var layout = start
-  while slow_offenders(job, layout.attempt) is some(rows) {
-    invariant slows_only_strays(job, layout, old start)
-
-    if budget.is_used_up() { return none }
-    layout = Layout.cut(job, division.with_feeds(job, layout.pieces, rows), edit budget)
-  }
-
-  layout
 }

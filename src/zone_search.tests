@@ -101,7 +101,7 @@ fn expect_no_needless_slowing(job: Job) {
   for piece in pieces.filter(piece => piece.is_slowed(job)) {
     for from in piece.from..piece.until {
       step = Piece { ..piece.as_programmed(job), from, until: from + 1 }
-      tried = with_raises(job, pieces, [step])
+      tried = division.with_raises(job, pieces, [step])
       restored = simulation.cut(job.machine, division.rows_of(job, tried))
       var does_harm = false
       for i, error in restored.errors {
