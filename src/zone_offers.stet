@@ -1,10 +1,11 @@
 // Proposes steps of slowed pieces that might take a higher feed. It decides nothing, since the
 // zone search tries each offer.
-import ./zone_budget { Budget }
 import ./division { Piece, index_at, rows_of, with_raises }
 import ./job { Feed, Job }
 import ./motion
 import ./simulation
+import ./zone_budget { Budget }
+import ./zone_layout { Layout }
 
 // An offer that adds two rows, or isn't of the programmed feed, has to save at least this many
 // seconds. Otherwise a slow stretch would crumble into rows for next to nothing.
@@ -57,10 +58,12 @@ pub fn Offerer.begin(
   job: Job,
   stage: Stage,
   min_seconds: F64,
-  pieces: [Piece],
-  failures: Set<Int>,
+  layout: Layout,
+  edit budget: Budget,
 ) {
-  calm = if stage is :opening(share) { calm_runs(job, pieces, share) } else { [] }
+  pieces = layout.pieces
+  failures = Set.of(layout.attempt.offenders(job))
+  calm = if stage is :opening(share) { calm_runs(job, layout, share, edit budget) } else { [] }
   @min_seconds = min_seconds
   @probes.clear()
   for index, piece in pieces {
@@ -81,7 +84,11 @@ pub fn Offerer.begin(
 
 // Cuts the path with the slowed pieces at higher feeds. Returns, for each of them, the runs of
 // steps on which the tool didn't stray, at that feed.
-fn calm_runs(job: Job, pieces: [Piece], share: F64) -> List<List<Piece>> {
+fn calm_runs(job: Job, layout: Layout, share: F64, edit budget: Budget) -> List<List<Piece>> {
+  // This counts as one more cut of the layout, even if no piece turns out long enough to raise.
+  budget.spent += layout.attempt.outcome.effort
+
+  pieces = layout.pieces
   raised =
     pieces.map(piece => if piece.steps() < 3 { piece } else { part_way_back(job, piece, share) })
   var runs = pieces.map(_ => List<Piece>())

@@ -1,4 +1,7 @@
+import ./job { Millimeters }
+import ./revision { Attempt }
 import ./samples { job_of, path_of }
+import ./simulation { Outcome }
 
 // Makes a job of lines that end at these x, in steps of 1 mm.
 fn lines_to(ends: [Int]) -> Job {
@@ -9,6 +12,14 @@ fn all_at(job: Job, feed: Feed) -> List<Piece> {
   division.undivided(job, job.path).map(piece => Piece { ..piece, feed })
 }
 
+// Begins a stage as if each of these pieces had been cut with this error.
+fn Offerer.begin_on(edit self, job: Job, stage: Stage, pieces: [Piece], error: Millimeters = 0.0) {
+  outcome = Outcome { errors: pieces.map(_ => error), seconds: 0.0 }
+  layout = Layout { pieces, attempt: Attempt { path: rows_of(job, pieces), outcome } }
+  var budget = Budget(0.0)
+  @begin(job, stage, 0.002, layout, edit budget)
+}
+
 fn Offerer.next_round(edit self, job: Job, pieces: [Piece]) -> List<Offer> {
   var budget = Budget(0.0)
   @propose(job, pieces, edit budget)
@@ -17,7 +28,7 @@ fn Offerer.next_round(edit self, job: Job, pieces: [Piece]) -> List<Offer> {
 // Runs a stage to its end, and returns the pieces once each harmless offer has been taken.
 fn searched(job: Job, start: [Piece], stage: Stage, is_harmless: fn(Piece) -> Bool) -> List<Piece> {
   var pieces = copy start, offerer = Offerer()
-  offerer.begin(job, stage, 0.002, start, Set())
+  offerer.begin_on(job, stage, start)
   for _ in 0..100 {
     round = offerer.next_round(job, pieces)
     if round.is_empty() { return pieces }
@@ -55,7 +66,7 @@ test "raising ends within a notch of the highest feed that works" {
 test "a failure isn't raised, since it stays at the minimum feed" {
   job = lines_to([1000])
   var offerer = Offerer()
-  offerer.begin(job, :raising, 0.002, all_at(job, 100), Set.of([0]))
+  offerer.begin_on(job, :raising, all_at(job, 100), error: 0.0501)
   expect offerer.next_round(job, all_at(job, 100)).is_empty()
 }
 
@@ -68,7 +79,7 @@ test "steps that are too short to reach a higher feed aren't offered it" {
 test "no piece is near two offers of a round, and the longest goes first" {
   job = lines_to([10, 110, 120, 130, 140, 150])
   var offerer = Offerer()
-  offerer.begin(job, :restoring, 0.002, all_at(job, 600), Set())
+  offerer.begin_on(job, :restoring, all_at(job, 600))
   round = offerer.next_round(job, all_at(job, 600))
   expect round.map(offer => (offer.near_from, offer.change.segment, offer.near_until))
     == [(0, 1, 3), (3, 4, 6)]
@@ -78,17 +89,17 @@ test "what one stage has refused isn't offered by the next" {
   job = lines_to([20])
   pieces = all_at(job, 600)
   var offerer = Offerer()
-  offerer.begin(job, :restoring, 0.002, pieces, Set())
+  offerer.begin_on(job, :restoring, pieces)
   [offer] = offerer.next_round(job, pieces) else panic("there's one piece to restore")
   offerer.refuse(offer)
-  offerer.begin(job, :restoring, 0.002, pieces, Set())
+  offerer.begin_on(job, :restoring, pieces)
   expect offerer.next_round(job, pieces).is_empty()
 }
 
 test "weighing offers counts against the budget, even if none is worth a cut" {
   job = lines_to(List.filled_by(200, i => 8 * (i + 1)))
   var offerer = Offerer(), budget = Budget { spent: 0.0, limit: 10.0 }
-  offerer.begin(job, :splitting, 0.002, all_at(job, 5999), Set())
+  offerer.begin_on(job, :splitting, all_at(job, 5999))
   expect offerer.propose(job, all_at(job, 5999), edit budget).is_empty()
   expect 10.0 <= budget.spent < 10.1
 }

@@ -121,10 +121,7 @@ fn run_pass(
   var best = start
   for stage in pass.stages {
     if budget.is_used_up() { break }
-
-    // Finding the openings takes a cut.
-    if stage is :opening(_) { budget.spent += best.attempt.outcome.effort }
-    offerer.begin(job, stage, pass.min_seconds, best.pieces, Set.of(best.attempt.offenders(job)))
+    offerer.begin(job, stage, pass.min_seconds, best, edit budget)
     best = run_stage(job, best, edit offerer, edit budget)
   }
 
