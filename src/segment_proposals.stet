@@ -20,13 +20,13 @@ pub table Strategy | spacing: Int {
 // One segment's search. `next` is the feed to try, which is above `works` and at most `ceiling`.
 data Bracket { length: F64, works: Int, next: Int, ceiling: Int }
 
-pub type Proposer { strategy: Strategy, brackets: List<Bracket> }
-
 fn Bracket.seconds_saved(self) -> F64 { 60.0 * (@length / F64(@works) - @length / F64(@next)) }
 
 fn Bracket.is_worth_a_round(self) -> Bool {
   F64(@next) >= F64(@works) * min_speedup and @seconds_saved() >= min_seconds_saved
 }
+
+pub type Proposer { strategy: Strategy, brackets: List<Bracket> }
 
 pub fn Proposer.new(strategy: Strategy, programmed: [Segment], slowed: [Segment]) -> Proposer {
   brackets = List.filled_by(programmed.size, i => {

@@ -3,12 +3,12 @@ import ./job { Job }
 import ./revision { Attempt, is_settled }
 import ./segment_proposals { Proposer, Strategy }
 import ./segment_settling { settle }
-import ./segment_trials { harmed_segments, has_strayed, is_sound, with_raises }
+import ./segment_trials { harmed_segments, has_strayed, is_slower_cut, with_raises }
 import ./simulation
 
 // The search could end with this attempt.
 spec fn is_answer(attempt: Attempt, job: Job) -> Bool {
-  is_sound(attempt, job) and is_settled(attempt, job)
+  is_slower_cut(attempt, job) and is_settled(attempt, job)
 }
 
 // `later` is an answer that takes no longer than `earlier`, and whatever was within tolerance still
@@ -38,7 +38,7 @@ pub spec fn is_slow_for_nothing(job: Job, attempt: Attempt, index: Int) -> Bool 
 // Whether an attempt is worth keeping, since it saves time and does no harm. It's compared with the
 // best so far and not with the first, so a failure that has been cured can't come back.
 fn is_better(job: Job, trial: Attempt, best: Attempt) -> Bool {
-  proved require is_sound(trial, job), is_sound(best, job)
+  proved require is_slower_cut(trial, job), is_slower_cut(best, job)
 
   trial.outcome.seconds < best.outcome.seconds
     and harmed_segments(job, trial, best.path, best.outcome).is_empty()
@@ -79,7 +79,7 @@ pub fn retry_in_rounds(job: Job, settled: Attempt, edit effort: F64) -> Attempt 
   }
 }
 
-// A round only estimates what each proposal saves, and may blame one for another's harm. This cuts
+// A round only estimates what each raise saves, and may blame one for another's harm. This cuts
 // each by itself.
 pub fn retry_one_by_one(job: Job, settled: Attempt, edit effort: F64) -> Attempt {
   proved require is_answer(settled, job)

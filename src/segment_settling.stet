@@ -2,7 +2,7 @@
 // where that slowing spreads.
 import ./job { Job, Segment }
 import ./revision { Attempt, is_settled }
-import ./segment_trials { Raise, harmed_segments, has_strayed, is_sound, with_raises }
+import ./segment_trials { Raise, harmed_segments, has_strayed, is_slower_cut, with_raises }
 import ./slowing { slow_offenders }
 import ./tapers { Spread }
 
@@ -12,8 +12,8 @@ spec fn is_slowed_or_astray(attempt: Attempt, job: Job, index: Int) -> Bool {
 
 // Slowing one segment changes how its neighbors are cut, so each round cuts the whole path again.
 pub fn settle(job: Job, start: Attempt, edit effort: F64) -> Attempt {
-  proved require is_sound(start, job)
-  claim is_sound(result, job), is_settled(result, job)
+  proved require is_slower_cut(start, job)
+  claim is_slower_cut(result, job), is_settled(result, job)
 
   // A claim only sees the cuts that this call makes, so the caller answers for `start`.
   claim every i in 0..job.path.size {
@@ -24,7 +24,7 @@ pub fn settle(job: Job, start: Attempt, edit effort: F64) -> Attempt {
 
   var attempt = start, spread = Spread(job, start.path, start.offenders(job))
   while slow_offenders(job, attempt) is some(slowed) {
-    invariant is_sound(attempt, job)
+    invariant is_slower_cut(attempt, job)
 
     raises = harmless_tapers(job, slowed, attempt, edit spread, edit effort)
     attempt = Attempt.cut(job, with_raises(job, slowed, raises), edit effort)

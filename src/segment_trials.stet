@@ -16,7 +16,7 @@ pub spec fn is_only_slower(path: [Segment], job: Job) -> Bool {
 }
 
 // The attempt is a true cut of such a path.
-pub spec fn is_sound(attempt: Attempt, job: Job) -> Bool {
+pub spec fn is_slower_cut(attempt: Attempt, job: Job) -> Bool {
   is_only_slower(attempt.path, job)
     and attempt.outcome.errors.size == attempt.path.size
     and identical(attempt.outcome, simulation.cut(job.machine, attempt.path))

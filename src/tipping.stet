@@ -22,7 +22,7 @@ pub fn explains(job: Job, harm: Harm, earlier: Layout) -> Bool {
     and F64(error.units) <= (1.0 + max_tip) * F64(job.tolerance.units)
 }
 
-// Makes one gentle round of slowing, if there's need and time for it. One is usually enough for a
+// Makes one gentle round of slowing, if there's need and time for it. One is often enough for a
 // corner that was only tipped. If it still strays, the spared side may be at fault, so the rounds
 // that follow spare nothing.
 pub fn mend(job: Job, take start: Layout, edit budget: Budget) -> Layout {

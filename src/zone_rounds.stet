@@ -39,7 +39,7 @@ pub fn judge_round(job: Job, best: Layout, round: [Offer], edit budget: Budget) 
 
   faster = if refused.is_empty() { trial } else { cut_with(job, best, harmless, edit budget) }
   mended = tipping.mend(job, faster, edit budget)
-  settled = settle(job, mended, edit budget) else return Verdict { refused }
+  settled = settle_pieces(job, mended, edit budget) else return Verdict { refused }
   failures = settled.harm_since(job, best)
   if not failures.is_empty() {
     return Verdict { refused: refused + blame_last_before(harmless, harmed_pieces(best, failures)) }
@@ -55,7 +55,7 @@ fn cut_with(job: Job, layout: Layout, offers: [Offer], edit budget: Budget) -> L
 
 // Slows pieces until each is within tolerance or at the minimum feed. Neighbors that come to the
 // same feed are one piece, which is measured afresh. Returns none if the budget runs out first.
-fn settle(job: Job, take start: Layout, edit budget: Budget) -> Layout? {
+fn settle_pieces(job: Job, take start: Layout, edit budget: Budget) -> Layout? {
   proved require is_sound(job, start)
   claim if result is some(settled) {
     slows_only_strays(job, settled, old start) and is_settled(settled.attempt, job)
