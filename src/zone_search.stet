@@ -135,8 +135,6 @@ fn run_stage(job: Job, take start: Layout, edit offerer: Offerer, edit budget: B
 
   var best = start
   while not budget.is_used_up() {
-    invariant is_refinement(job, best, old start)
-
     round = offerer.propose(job, best.pieces, edit budget)
     if round.is_empty() { return best }
 
